@@ -1,0 +1,36 @@
+// What the secretary enters: a shared order as it stands on the day of a change.
+import json { Json }
+
+pub type Count = Int where 0 <= it
+pub type Shillings = Decimal(2)
+pub type Amount = Shillings where 0 <= it
+
+pub data Order {
+  quantity: Count,      // The pieces that the buyer wants now, including those already finished.
+  sheet_price: Amount,  // The charge for a sheet that a member can't account for.
+  stages: List<Stage>,  // Every piece goes through these, in this order.
+  members: List<Member>,
+  batches: List<Batch>,
+}
+
+pub Order is Json
+
+// The pay for taking one piece through a stage, and the sheets that this uses up.
+pub data Stage { name: Text, rate: Amount, sheets: Count = 0 }
+
+pub data Member {
+  name: Text,
+  // The unfinished pieces that they can still finish, including any that they hold.
+  // It's 0 for a member who drops out.
+  capacity: Count,
+  advance: Amount,  // All the cash that they've had for this order.
+  sheets_issued: Count,
+  sheets_held: Count,  // The unused sheets that they still have.
+}
+
+// Pieces that are in the same hands and have the same history.
+pub data Batch {
+  holder: Text?,  // This is none for pieces in the cooperative's store.
+  count: Count,
+  done_by: List<Text>,  // Who did each completed stage, from the first. Empty if unstarted.
+}

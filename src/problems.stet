@@ -1,0 +1,62 @@
+// Finds the mistakes in an order that would make its settlement wrong.
+import unicode
+import ./orders { Batch, Order }
+
+// A batch or a member is identified by its position in the order's list, from 0.
+pub type Problem =
+  | no_stages
+  | blank_name(member: Int)
+  | repeated_name(name: Text)
+  | unknown_member(batch: Int, name: Text)
+  | too_many_stages(batch: Int)
+  | too_large
+
+pub fn Problem.message(self) -> Text {
+  match self {
+    :no_stages => "the order has no stages"
+    :blank_name(member) => "members[{member}] has no name"
+    :repeated_name(name) => "two members are named \"{name}\""
+    :unknown_member(batch, name) => "batches[{batch}] names \"{name}\", who isn't a member"
+    :too_many_stages(batch) => "batches[{batch}] has more stages done than the order has"
+    :too_large => "the order's totals are too large to count"
+  }
+}
+
+pub fn find_problem(order: Order) -> Problem? {
+  if order.stages.is_empty() { return :no_stages }
+
+  // Names that differ only in case or spacing couldn't be told apart on the handover list.
+  var names = Set<Text>(), keys = Set<Text>()
+  for at, member in order.members {
+    key = unicode.name_key(member.name)
+    if key.is_empty() { return :blank_name(at) }
+    if not names.add(member.name) or not keys.add(key) { return :repeated_name(member.name) }
+  }
+
+  for at, batch in order.batches {
+    if find_stranger(batch, names) is some(name) { return :unknown_member(at, name) }
+    if batch.done_by.size > order.stages.size { return :too_many_stages(at) }
+  }
+
+  if not totals_fit(order) { return :too_large }
+  none
+}
+
+fn find_stranger(batch: Batch, members: Set<Text>) -> Text? {
+  if batch.holder is some(name) and not members.has(name) { return name }
+  batch.done_by.first_where(name => not members.has(name))
+}
+
+// No figure in a settlement is larger than these totals, so if they fit an Int, nothing overflows.
+fn totals_fit(order: Order) -> Bool {
+  listed = Int.of(order.batches.sum(batch => i128(batch.count))) else return false
+  sheets_each = Int.of(order.stages.sum(stage => i128(stage.sheets))) else return false
+  cents_each = Int.of(order.stages.sum(stage => i128(stage.rate.units))) else return false
+  issued = Int.of(order.members.sum(member => i128(member.sheets_issued))) else return false
+  advanced = Int.of(order.members.sum(member => i128(member.advance.units))) else return false
+
+  pieces = i128(max(listed, order.quantity))
+  sheets = pieces * sheets_each + issued
+  cents = pieces * cents_each + i128(issued) * order.sheet_price.units + advanced
+  max(sheets, cents) <= Int.max_value()
+}

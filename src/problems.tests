@@ -1,0 +1,36 @@
+import ./samples { batch, member, trunks }
+
+test "a sound order has no problem, even an empty one" {
+  expect find_problem(trunks(0, [], [])) is none
+  batches = [batch("Ann", 1, ["Ann", "Ann", "Ann"]), batch(none, 2)]
+  expect find_problem(trunks(3, [member("Ann", 1, issued: 3)], batches)) is none
+}
+
+test "an order needs a stage" {
+  expect find_problem(Order { ..trunks(1, [], []), stages: [] }) == :no_stages
+}
+
+test "members need names that can be told apart" {
+  expect find_problem(trunks(1, [member("Ann", 1), member(" ", 1)], [])) == :blank_name(1)
+  twin = each("Ann", "ann", "Ann ")
+  expect find_problem(trunks(1, [member("Ann", 1), member(twin, 1)], [])) == :repeated_name(twin)
+}
+
+test "only members hold pieces and do stages" {
+  odd = each(batch("Zed", 1), batch("Ann", 1, ["Ann", "Zed"]))
+  order = trunks(1, [member("Ann", 1, issued: 2)], [batch("Ann", 1), odd])
+  expect find_problem(order) == :unknown_member(1, "Zed")
+}
+
+test "a piece can't be more than finished" {
+  order = trunks(1, [member("Ann", 1, issued: 3)], [batch("Ann", 1, ["Ann", "Ann", "Ann", "Ann"])])
+  expect find_problem(order) == :too_many_stages(0)
+}
+
+test "totals that would overflow are refused" {
+  most = Int.max_value()
+  expect find_problem(trunks(most, [], [])) == :too_large
+  expect find_problem(trunks(1, [], [batch(none, most), batch(none, 1)])) == :too_large
+  expect find_problem(trunks(1, [member("Ann", 1, issued: most / 100)], [])) == :too_large
+  expect find_problem(trunks(1, [member("Ann", most), member("Ben", most)], [])) is none
+}
