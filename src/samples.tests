@@ -1,4 +1,5 @@
 // Orders for the other tests to start from.
+import ./lots { Fate, Lot }
 import ./orders { Batch, Count, Member, Order, Stage }
 
 // A trunk earns 600 shillings and takes three sheets: two for its body, and one for its lid.
@@ -22,4 +23,8 @@ pub fn member(name: Str, capacity: Count, issued: Count = 0, held: Count = 0) ->
 
 pub fn batch(holder: Str?, count: Count, done_by: [Str] = []) -> Batch {
   Batch { holder, count, done_by: done_by.map(name => "{name}") }
+}
+
+pub fn lot(holder: Str?, count: Count, fate: Fate, done_by: [Str] = []) -> Lot {
+  Lot { holder, count, done_by: done_by.map(name => "{name}"), fate }
 }
