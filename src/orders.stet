@@ -34,3 +34,13 @@ pub data Batch {
   count: Count,
   done_by: List<Text>,  // Who did each completed stage, from the first. Empty if unstarted.
 }
+
+// Adds up a stage's `value` for each time that a member has done it on one of these pieces.
+pub fn Batch.credit(self, name: Str, stages: [Stage], value: pure fn(Stage) -> Int) -> Int {
+  var per_piece = 0
+  for at, worker in @done_by {
+    if worker == name { per_piece += value(stages[at]) }
+  }
+
+  @count * per_piece
+}

@@ -1,6 +1,7 @@
 // Finds the mistakes in an order that would make its settlement wrong.
 import unicode
 import ./orders { Batch, Order }
+import ./sheets { sheets_used }
 
 // A batch or a member is identified by its position in the order's list, from 0.
 pub type Problem =
@@ -10,6 +11,7 @@ pub type Problem =
   | unknown_member(batch: Int, name: Text)
   | too_many_stages(batch: Int)
   | too_large
+  | unissued_sheets(name: Text, used: Int, held: Int, issued: Int)
 
 pub fn Problem.message(self) -> Text {
   match self {
@@ -19,6 +21,8 @@ pub fn Problem.message(self) -> Text {
     :unknown_member(batch, name) => "batches[{batch}] names \"{name}\", who isn't a member"
     :too_many_stages(batch) => "batches[{batch}] has more stages done than the order has"
     :too_large => "the order's totals are too large to count"
+    :unissued_sheets(name, used, held, issued) =>
+      "the sheets of \"{name}\" don't add up: {used} used and {held} held, but only {issued} issued"
   }
 }
 
@@ -39,6 +43,14 @@ pub fn find_problem(order: Order) -> Problem? {
   }
 
   if not totals_fit(order) { return :too_large }
+
+  for member in order.members {
+    used = sheets_used(order, member.name)
+    if member.sheets_held > member.sheets_issued - used {
+      return :unissued_sheets(member.name, used, member.sheets_held, member.sheets_issued)
+    }
+  }
+
   none
 }
 

@@ -34,3 +34,10 @@ test "totals that would overflow are refused" {
   expect find_problem(trunks(1, [member("Ann", 1, issued: most / 100)], [])) == :too_large
   expect find_problem(trunks(1, [member("Ann", most), member("Ben", most)], [])) is none
 }
+
+test "nobody can have used and held more sheets than they were issued" {
+  cut = [batch("Ann", 2, ["Ann"])]
+  expect find_problem(trunks(2, [member("Ann", 2, issued: 6, held: 2)], cut)) is none
+  expect find_problem(trunks(2, [member("Ann", 2, issued: 6, held: 3)], cut))
+    == :unissued_sheets("Ann", 4, 3, 6)
+}

@@ -1,0 +1,75 @@
+// Accounts for the sheet metal, and moves it to where the work has gone.
+import ./lots { Lot }
+import ./orders { Count, Member, Order, Stage }
+
+// `from` and `to` are members' names, or none for the store.
+pub data SheetMove { from: Text?, to: Text?, count: Count }
+
+// Where a member's sheets came from and went. The first two fields add up to the other five.
+pub data SheetAccount {
+  issued: Count,
+  received: Count,  // In this settlement, from other members or from the store.
+  used: Count,      // In the stages that they've completed.
+  to_use: Count,    // In the work that they're assigned.
+  transferred: Count,
+  returned: Count,
+  charged: Count,
+}
+
+// The sheets that went into the stages that a member has completed.
+pub fn sheets_used(order: Order, name: Str) -> Int {
+  order.batches.sum(batch => batch.credit(name, order.stages, stage => stage.sheets))
+}
+
+// The sheets that a member needs to finish the pieces that they're assigned.
+pub fn sheets_needed(stages: [Stage], lots: [Lot], name: Str) -> Int {
+  lots.sum(lot => lot.count_for(name) * stages[lot.progress()..].sum(stage => stage.sheets))
+}
+
+// Leaves each member with exactly the sheets that they need. Spare sheets go to members who are
+// short, and the store takes back or supplies the difference.
+pub fn plan_moves(order: Order, lots: [Lot]) -> List<SheetMove> {
+  members = order.members
+  var spare =
+    members.map(member => member.sheets_held - sheets_needed(order.stages, lots, member.name))
+  var moves = List<SheetMove>()
+  for giver in 0..members.size {
+    for taker in 0..members.size {
+      count = min(spare[giver], -spare[taker])
+      if count <= 0 { continue }
+      moves.push(SheetMove { from: members[giver].name, to: members[taker].name, count })
+      spare[giver] -= count
+      spare[taker] += count
+    }
+  }
+
+  for at, member in members {
+    if spare[at] > 0 {
+      moves.push(SheetMove { from: member.name, to: none, count: spare[at] })
+    }
+
+    if spare[at] < 0 {
+      moves.push(SheetMove { from: none, to: member.name, count: -spare[at] })
+    }
+  }
+
+  moves
+}
+
+pub fn account(order: Order, lots: [Lot], moves: [SheetMove], member: Member) -> SheetAccount {
+  name = member.name
+  used = sheets_used(order, name)
+  SheetAccount {
+    issued: member.sheets_issued,
+    received: moves.sum(move => if move.to == name { move.count } else { 0 }),
+    used,
+    to_use: sheets_needed(order.stages, lots, name),
+    transferred: moves.sum(move => if move.from == name and move.to is not none {
+      move.count
+    } else {
+      0
+    }),
+    returned: moves.sum(move => if move.from == name and move.to is none { move.count } else { 0 }),
+    charged: member.sheets_issued - used - member.sheets_held,
+  }
+}
