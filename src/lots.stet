@@ -1,5 +1,5 @@
 // A settlement splits each batch into lots, whose pieces share a fate.
-import ./orders { Count }
+import ./orders { Count, Stage }
 
 pub type Fate =
   | finished        // They count toward the order, and stay where they are until they're delivered.
@@ -12,8 +12,28 @@ pub data Lot { holder: Text?, count: Count, done_by: List<Text>, fate: Fate }
 
 pub fn Lot.progress(self) -> Int { @done_by.size }
 
+// A canceled piece that was never started doesn't exist, so there's nothing to store.
+pub fn Lot.is_struck_off(self) -> Bool { @fate is :canceled and @progress() == 0 }
+
+// Who has the pieces after the settlement, or none for the store.
+pub fn Lot.new_holder(self) -> Text? {
+  match @fate {
+    :finished => @holder
+    :assigned(worker) => worker
+    :waiting | :canceled => none
+  }
+}
+
+pub fn Lot.changes_hands(self) -> Bool { not @is_struck_off() and @new_holder() != @holder }
+
+// How many of these pieces a member has to finish.
 pub fn Lot.count_for(self, name: Str) -> Count {
   if @fate is :assigned(worker) and worker == name { @count } else { 0 }
+}
+
+// Adds up a stage's `value` for each time that a member still has to do it on one of these pieces.
+pub fn Lot.work_left(self, name: Str, stages: [Stage], value: pure fn(Stage) -> Int) -> Int {
+  @count_for(name) * stages[@progress()..].sum(value)
 }
 
 // Adds some of a lot's pieces to `lots` with a new fate. An empty part is left out.

@@ -22,8 +22,8 @@ pub fn sheets_used(order: Order, name: Str) -> Int {
 }
 
 // The sheets that a member needs to finish the pieces that they're assigned.
-pub fn sheets_needed(stages: [Stage], lots: [Lot], name: Str) -> Int {
-  lots.sum(lot => lot.count_for(name) * stages[lot.progress()..].sum(stage => stage.sheets))
+fn sheets_needed(stages: [Stage], lots: [Lot], name: Str) -> Int {
+  lots.sum(lot => lot.work_left(name, stages, stage => stage.sheets))
 }
 
 // Leaves each member with exactly the sheets that they need. Spare sheets go to members who are

@@ -1,0 +1,36 @@
+// The library's entry point.
+import ./assigning { hand_out, keep_own }
+import ./canceling { cancel }
+import ./lots { Lot }
+import ./orders { Batch, Order }
+import ./problems { find_problem }
+import ./sheets { SheetMove, plan_moves }
+import ./statements { Statement, draw_up }
+
+pub data Settlement {
+  lots: List<Lot>,  // What becomes of every piece, from the most advanced to the least.
+  sheet_moves: List<SheetMove>,
+  statements: List<Statement>,  // One for each member, as they're listed in the order.
+}
+
+// Keeps the most advanced pieces, reassigns the unfinished ones, and settles each member's account.
+// Fails with a Problem if the order has a mistake in it.
+pub fn resettle(order: Order) -> Settlement {
+  if find_problem(order) is some(problem) { fail problem }
+
+  lots = decide_fates(order)
+  sheet_moves = plan_moves(order, lots)
+  statements = order.members.map(member => draw_up(order, lots, sheet_moves, member))
+  Settlement { lots, sheet_moves, statements }
+}
+
+// The cut comes before the handing out, so that the room that it frees can be filled.
+fn decide_fates(order: Order) -> List<Lot> {
+  listed = order.batches.sum(batch => batch.count)
+  added = Batch { holder: none, count: max(order.quantity - listed, 0), done_by: [] }
+  held = keep_own(Order { ..order, batches: order.batches + [added] })
+  hand_out(order.members, cancel(held, max(listed - order.quantity, 0)))
+}
+
+// The lots that change hands, each from its `holder` to its `new_holder()`.
+pub fn Settlement.handovers(self) -> List<Lot> { @lots.filter(lot => lot.changes_hands()) }

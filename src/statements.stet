@@ -1,0 +1,39 @@
+// Works out what each member has earned and what they owe.
+import ./lots { Lot }
+import ./orders { Amount, Count, Member, Order, Shillings }
+import ./sheets { SheetAccount, SheetMove }
+
+pub data Statement {
+  name: Text,
+  to_finish: Count,  // The unfinished pieces that they're assigned.
+  earned: Amount,  // For the stages that they've completed, even on pieces canceled or handed over.
+  to_earn: Amount,  // For the stages that are left in the pieces that they're assigned.
+  advance: Amount,
+  sheet_charge: Amount,
+  sheets: SheetAccount,
+}
+
+// What the cooperative owes the member today. It's negative if the member is in debt.
+pub fn Statement.balance(self) -> Shillings { @earned - @advance - @sheet_charge }
+
+pub fn Statement.pay_due(self) -> Amount { max(@balance(), 0) }
+pub fn Statement.debt(self) -> Amount { max(-@balance(), 0) }
+
+// The part of the debt that the assigned work won't pay off.
+pub fn Statement.debt_when_done(self) -> Amount { max(@debt() - @to_earn, 0) }
+
+pub fn draw_up(order: Order, lots: [Lot], moves: [SheetMove], member: Member) -> Statement {
+  name = member.name
+  earned = order.batches.sum(batch => batch.credit(name, order.stages, stage => stage.rate.units))
+  to_earn = lots.sum(lot => lot.work_left(name, order.stages, stage => stage.rate.units))
+  account = sheets.account(order, lots, moves, member)
+  Statement {
+    name,
+    to_finish: lots.sum(lot => lot.count_for(name)),
+    earned: Shillings.units(earned),
+    to_earn: Shillings.units(to_earn),
+    advance: member.advance,
+    sheet_charge: order.sheet_price * account.charged,
+    sheets: account,
+  }
+}
