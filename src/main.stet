@@ -4,9 +4,10 @@ import io
 import json
 import system
 import ./orders { Order }
-import ./problems
+import ./report { handover_list }
+import ./settlement { resettle }
 
-// Checks a shared order.
+// Resettles a shared order, and prints the handover list.
 data Options { file: cli.File? }
 
 Options is cli.Cli { file as "FILE" }
@@ -20,8 +21,8 @@ fn run(options: Options) {
   }
 
   order = json.decode_strict<Order>(input) catch e { fail Failure.refused("{e}") }
-  if problems.find_problem(order) is some(problem) { fail Failure.refused(problem.message()) }
-  io.write_stdout("The order is sound.\n") catch e {
+  settled = resettle(order) catch problem { fail Failure.refused(problem.message()) }
+  io.write_stdout(handover_list(order, settled)) catch e {
     fail Failure.output_lost("output was lost: {e}")
   }
 }

@@ -2,6 +2,7 @@
 import server/scenarios { CommandResult, run_command }
 
 const example: Str = embed "../examples/trunks.json"
+const example_list: Str = embed "../examples/trunks.txt"
 
 fn with_tool(scene: fn()) {
   scenarios.run(main, autostart: false, files: [("trunks.json", example)], scene)
@@ -13,7 +14,7 @@ fn refusal(message: Str) -> CommandResult {
 
 test "an order is read from a file or from standard input" with scenarios {
   with_tool(() => {
-    expect run_command("trunks.json") == CommandResult { stdout: "The order is sound.\n" }
+    expect run_command("trunks.json") == CommandResult { stdout: example_list }
     expect run_command("", input: example) == run_command("trunks.json")
     expect run_command("x")
       == CommandResult { exit_code: 2, stderr: "resettle: \"x\": no such file or folder\n" }

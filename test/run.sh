@@ -22,7 +22,7 @@ cat > order.json <<END
 }
 END
 expect_exit 0 order.json > out
-grep -qF 'The order is sound.' out
+grep -qF 'Otieno  Kamau  (unstarted)  to finish       2' out
 
 head -c 50 order.json > cut.json
 expect_exit 1 cut.json

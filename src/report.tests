@@ -1,0 +1,22 @@
+import ./samples { batch, member, trunks }
+
+fn list_for(order: Order) -> Text { handover_list(order, settlement.resettle(order)) }
+
+test "a shortage of capacity is announced, and the waiting pieces go to the store" {
+  text = list_for(trunks(3, [member("Ann", 1, issued: 6)], [batch("Ann", 3, ["Ann"])]))
+  expect text.lines()[1] == "SHORT: nobody has room for 2 pieces."
+  expect text.lines().has("Ann   (store)  cut         waiting       2")
+}
+
+test "a member's canceled pieces at one stage make one row" {
+  text = list_for(trunks(0, [member("Ann", 1)], [batch("Ann", 3)]))
+  expect text.contains("Pieces\nAnn     (unstarted)       3\n\n")
+}
+
+test "empty sections are left out" {
+  expect list_for(trunks(0, [], [])) == "0 pieces wanted: 0 finished, 0 assigned. 0 canceled.\n"
+}
+
+test "a name can't add a line to the list" {
+  expect not list_for(trunks(1, [member("Ann\nBen", 1)], [])).contains("\nBen")
+}
