@@ -44,3 +44,15 @@ pub fn Batch.credit(self, name: Str, stages: [Stage], value: pure fn(Stage) -> I
 
   @count * per_piece
 }
+
+// Joins the batches that have the same holder and history, in the place of the first of them.
+pub fn merge(batches: [Batch]) -> List<Batch> {
+  var merged = List<Batch>()
+  for batch in batches {
+    twin =
+      merged.find_where(other => other.holder == batch.holder and other.done_by == batch.done_by)
+    if twin is some(at) { merged[at].count += batch.count } else { merged.push(batch) }
+  }
+
+  merged
+}

@@ -2,7 +2,7 @@
 import ./assigning { hand_out, keep_own }
 import ./canceling { cancel }
 import ./lots { Lot }
-import ./orders { Batch, Order }
+import ./orders { Batch, Order, merge }
 import ./problems { find_problem }
 import ./sheets { SheetMove, plan_moves }
 import ./statements { Statement, draw_up }
@@ -24,11 +24,12 @@ pub fn resettle(order: Order) -> Settlement {
   Settlement { lots, sheet_moves, statements }
 }
 
-// The cut comes before the handing out, so that the room that it frees can be filled.
+// Batches are merged so that a member's share of a cut doesn't depend on how their pieces were
+// entered. The cut comes before the handing out, so that the room that it frees can be filled.
 fn decide_fates(order: Order) -> List<Lot> {
   listed = order.batches.sum(batch => batch.count)
   added = Batch { holder: none, count: max(order.quantity - listed, 0), done_by: [] }
-  held = keep_own(Order { ..order, batches: order.batches + [added] })
+  held = keep_own(Order { ..order, batches: merge(order.batches + [added]) })
   hand_out(order.members, cancel(held, max(listed - order.quantity, 0)))
 }
 

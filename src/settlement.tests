@@ -37,3 +37,9 @@ test "a larger quantity adds unstarted pieces" {
 test "an order with a mistake isn't settled" {
   expect resettle(trunks(1, [], [batch("Ann", 1)])) fails :unknown_member(0, "Ann")
 }
+
+test "a cut is shared evenly when pieces are entered one by one" {
+  batches = [batch("Ann", 1), batch("Ann", 1), batch("Ben", 1), batch("Ben", 1)]
+  settled = resettle(trunks(2, [member("Ann", 2), member("Ben", 2)], batches))
+  expect settled.statements.map(statement => statement.to_finish) == [1, 1]
+}
