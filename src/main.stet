@@ -5,10 +5,13 @@ import json
 import system
 import ./orders { Order }
 import ./report { handover_list }
-import ./settlement { resettle }
+import ./settlement { resettle, revised_order }
 
 // Resettles a shared order, and prints the handover list.
-data Options { file: cli.File? }
+data Options {
+  file: cli.File?,
+  revised: Bool,  // print the order as it stands after the handovers, in JSON
+}
 
 Options is cli.Cli { file as "FILE" }
 
@@ -22,9 +25,13 @@ fn run(options: Options) {
 
   order = json.decode_strict<Order>(input) catch e { fail Failure.refused("{e}") }
   settled = resettle(order) catch problem { fail Failure.refused(problem.message()) }
-  io.write_stdout(handover_list(order, settled)) catch e {
-    fail Failure.output_lost("output was lost: {e}")
+  output = if options.revised {
+    json.pretty(json.encode(revised_order(order, settled))) + "\n"
+  } else {
+    handover_list(order, settled)
   }
+
+  io.write_stdout(output) catch e { fail Failure.output_lost("output was lost: {e}") }
 }
 
 fn main() -> u8 {

@@ -33,3 +33,13 @@ test "a mistake in an order is refused, and its place is named" with scenarios {
       == refusal(`"stages[0]": line 5: sheet isn't allowed here. Did you mean sheets?`)
   })
 }
+
+test "the revised order can be read back, and leaves nothing to hand over" with scenarios {
+  with_tool(() => {
+    again = run_command("", input: run_command("--revised trunks.json").stdout).stdout
+    expect again.starts_with(
+      "30 pieces wanted: 5 finished, 25 assigned. 0 canceled.\n\nSheet accounts\n"
+    )
+    expect again.cut_text("Earnings").1 == example_list.cut_text("Earnings").1
+  })
+}

@@ -35,3 +35,25 @@ fn decide_fates(order: Order) -> List<Lot> {
 
 // The lots that change hands, each from its `holder` to its `new_holder()`.
 pub fn Settlement.handovers(self) -> List<Lot> { @lots.filter(lot => lot.changes_hands()) }
+
+// The order as it stands once the handovers are made, which is where the next change starts from.
+// Canceled pieces that were started stay on its books, so that the work on them is still credited
+// and they can be taken up again. `settled` has to be the settlement of `order`.
+pub fn revised_order(order: Order, settled: Settlement) -> Order {
+  require settled.statements.size == order.members.size
+
+  var members = order.members
+  for at, statement in settled.statements {
+    account = statement.sheets
+    members[at].sheets_issued = account.used + account.to_use + account.charged
+    members[at].sheets_held = account.to_use
+  }
+
+  var batches = List<Batch>()
+  for lot in settled.lots {
+    if lot.is_struck_off() { continue }
+    batches.push(Batch { holder: lot.new_holder(), count: lot.count, done_by: lot.done_by })
+  }
+
+  Order { ..order, members, batches: merge(batches) }
+}

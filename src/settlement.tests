@@ -43,3 +43,26 @@ test "a cut is shared evenly when pieces are entered one by one" {
   settled = resettle(trunks(2, [member("Ann", 2), member("Ben", 2)], batches))
   expect settled.statements.map(statement => statement.to_finish) == [1, 1]
 }
+
+test "a piece that changes hands twice pays each worker once" {
+  members = [member("Ann", 0, issued: 4, held: 1), member("Ben", 1), member("Cleo", 1)]
+  first = trunks(1, members, [batch("Ann", 1, ["Ann"])])
+  var second = revised_order(first, resettle(first))
+  expect second.batches == [batch("Ben", 1, ["Ann"])]
+
+  // Ben welds the trunk, and then drops out too.
+  second.batches[0].done_by.push("Ben")
+  second.members[1].capacity = 0
+  settled = resettle(second)
+  expect settled.lots == [lot("Ben", 1, :assigned("Cleo"), ["Ann", "Ben"])]
+  expect settled.sheet_moves == [SheetMove { from: "Ben", to: "Cleo", count: 1 }]
+  expect settled.statements.map(statement => statement.balance()) == [-400, 200, 0]
+  expect settled.statements[2].to_earn == 300
+}
+
+test "canceled pieces are taken up again if the buyer wants them after all" {
+  first = trunks(0, [member("Ann", 2, issued: 2)], [batch("Ann", 1, ["Ann"]), batch("Ann", 5)])
+  second = Order { ..revised_order(first, resettle(first)), quantity: 2 }
+  expect resettle(second).lots
+    == [lot(none, 1, :assigned("Ann"), ["Ann"]), lot(none, 1, :assigned("Ann"))]
+}
