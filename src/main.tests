@@ -43,3 +43,14 @@ test "the revised order can be read back, and leaves nothing to hand over" with 
     expect again.cut_text("Earnings").1 == example_list.cut_text("Earnings").1
   })
 }
+
+test "a damaged file is either settled or refused" (position: u16, new_byte: u8?) with scenarios {
+  var input = copy example.bytes
+  at = Int(position) % input.size
+  if new_byte is some(byte) { input[at] = byte } else { input.truncate(at) }
+  with_tool(() => {
+    scenarios.write_file("damaged.json", input)
+    outcome = run_command("damaged.json")
+    expect outcome.exit_code == if outcome.stdout.is_empty() { 1 } else { 0 }
+  })
+}

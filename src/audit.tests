@@ -1,0 +1,170 @@
+// Audits the settlements of generated orders, one piece and one stage at a time, with none of the
+// library's own arithmetic.
+import ./orders { Amount, Batch, Count, Member, Order, Shillings, Stage }
+import ./report
+import ./settlement { resettle, revised_order }
+
+// Few values, so that ties and shortages are common.
+type Few = Int where 0 <= it <= 6
+type Who = ann | ben | cleo
+
+data StageSketch { cents: u16, sheets: Few }
+data MemberSketch { capacity: Few, advance: u16, held: Few, missing: Few }
+data BatchSketch { holder: Who?, count: Few, workers: [Who; 3], progress: Few }
+
+data Sketch {
+  quantity: Few,
+  price: u8,
+  stages: [StageSketch; 3],
+  members: [MemberSketch; 3],
+  batches: List<BatchSketch>,
+}
+
+fn Sketch.order(self) -> Order {
+  stages = @stages.map(stage => Stage {
+    name: "stage",
+    rate: Shillings.units(stage.cents),
+    sheets: stage.sheets,
+  })
+
+  batches = @batches.map(batch => Batch {
+    holder: batch.holder.map(who => "{who.name}"),
+    count: batch.count,
+    done_by: batch.workers[..batch.progress % 4].map(who => "{who.name}"),
+  })
+
+  members = Who.all.map(who => {
+    member = @members[Int(who)]
+    used = stages_done(stages, batches, who.name).sum(stage => stage.sheets)
+    Member {
+      name: who.name,
+      capacity: member.capacity * 3,
+      advance: Shillings(member.advance),
+      sheets_issued: used + member.held + member.missing,
+      sheets_held: member.held,
+    }
+  })
+
+  // This ranges from none of the pieces to a fifth more than there are.
+  quantity = batches.sum(batch => batch.count) * @quantity / 5
+  Order { quantity, sheet_price: Shillings(@price), stages, members, batches }
+}
+
+// Lists a stage once for each time that the member did it.
+fn stages_done(stages: [Stage], batches: [Batch], name: Str) -> List<Stage> {
+  var done = List<Stage>()
+  for batch in batches {
+    for _ in 0..batch.count {
+      for at, worker in batch.done_by {
+        if worker == name { done.push(stages[at]) }
+      }
+    }
+  }
+
+  done
+}
+
+test "the pieces kept are the most advanced, and none is lost" (sketch: Sketch) {
+  order = sketch.order()
+  lots = resettle(order).lots
+  var pieces =
+    order.batches.flat_map(batch => List.filled(batch.count, (batch.holder else "", batch.done_by)))
+  while pieces.size < order.quantity { pieces.push(("", [])) }
+  expect lots.flat_map(lot => List.filled(lot.count, (lot.holder else "", lot.done_by))).sorted()
+    == pieces.sorted()
+
+  best = pieces.map(piece => piece.1.size).sorted().reversed()
+  kept = lots.filter(lot => lot.fate is not :canceled)
+  expect kept.flat_map(lot => List.filled(lot.count, lot.done_by.size)) == best[..order.quantity]
+  expect kept.all(lot => (lot.fate is :finished) == (lot.done_by.size == 3))
+}
+
+test "capacity is never exceeded, and is full before a piece waits or is taken away" (
+  sketch: Sketch,
+) {
+  order = sketch.order()
+  settled = resettle(order)
+  for at, member in order.members {
+    work = settled.lots.filter(lot => lot.fate == :assigned(member.name)).sum(lot => lot.count)
+    expect settled.statements[at].to_finish == work and work <= member.capacity
+    for lot in settled.lots {
+      is_taken = lot.holder == member.name and lot.fate is :assigned(other) and other != member.name
+      if is_taken or lot.fate is :waiting { expect work == member.capacity }
+    }
+  }
+}
+
+test "pay and sheets match a tally of each stage" (sketch: Sketch) {
+  order = sketch.order()
+  settled = resettle(order)
+  for at, member in order.members {
+    done = stages_done(order.stages, order.batches, member.name)
+    var to_do = List<Stage>()
+    for lot in settled.lots.filter(lot => lot.fate == :assigned(member.name)) {
+      for _ in 0..lot.count { to_do.extend(order.stages[lot.done_by.size..]) }
+    }
+
+    statement = settled.statements[at]
+    missing = sketch.members[at].missing
+    balance = done.sum(stage => stage.rate) - member.advance - order.sheet_price * missing
+    expect statement.earned == done.sum(stage => stage.rate)
+    expect statement.to_earn == to_do.sum(stage => stage.rate)
+    expect statement.pay_due() == max(balance, 0) and statement.debt() == max(-balance, 0)
+    expect statement.debt_when_done() == max(-balance - to_do.sum(stage => stage.rate), 0)
+
+    var in_hand: Int = member.sheets_held
+    for move in settled.sheet_moves {
+      if move.to == member.name { in_hand += move.count }
+      if move.from == member.name { in_hand -= move.count }
+      expect in_hand >= 0
+    }
+
+    expect in_hand == to_do.sum(stage => stage.sheets) and statement.sheets.to_use == in_hand
+    expect statement.sheets.used == done.sum(stage => stage.sheets)
+    expect statement.sheets.charged == missing
+  }
+
+  moves = settled.sheet_moves
+  expect not (moves.any(move => move.from is none) and moves.any(move => move.to is none))
+}
+
+test "settling twice moves nothing more, and changes nobody's pay" (sketch: Sketch) {
+  order = sketch.order()
+  first = resettle(order)
+  second = resettle(revised_order(order, first))
+  expect second.handovers() == [] and second.sheet_moves == []
+  for at, statement in first.statements {
+    expect second.statements[at].balance() == statement.balance()
+    expect second.statements[at].to_earn == statement.to_earn
+  }
+}
+
+test "any numbers are either settled or refused" (counts: [Count; 7], amounts: [Amount; 3]) {
+  ann = Member {
+    name: "Ann",
+    capacity: counts[0],
+    advance: amounts[0],
+    sheets_issued: counts[1],
+    sheets_held: counts[2],
+  }
+
+  stage = Stage { name: "stage", rate: amounts[1], sheets: counts[3] }
+  order = Order {
+    quantity: counts[4],
+    sheet_price: amounts[2],
+    stages: [stage, stage],
+    members: [ann, Member { ..ann, name: "Ben" }],
+    batches: [
+      Batch { holder: "Ann", count: counts[5], done_by: ["Ann"] },
+      Batch { holder: "Ben", count: counts[6], done_by: [] },
+    ],
+  }
+
+  settled = resettle(order) catch problem {
+    expect problem is :too_large | :unissued_sheets(_, _, _, _)
+    return
+  }
+
+  expect report.handover_list(order, settled).contains("Ann")
+  expect revised_order(order, settled).quantity == order.quantity
+}
