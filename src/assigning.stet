@@ -1,13 +1,21 @@
 // Decides who finishes each piece.
 import ./lots { Lot, add_part }
 import ./orders { Count, Member, Order }
+import ./rules { names_differ, waits_only_if_full, within_capacity, workload }
 
 // Leaves each member as many of their own unfinished pieces as they can finish, the most advanced
 // first. The rest wait. The lots are returned from the most advanced to the least.
 pub fn keep_own(order: Order) -> List<Lot> {
+  proved require names_differ(order.members)
+  claim within_capacity(order.members, result)
+
   var room: List<Count> = order.members.map(member => member.capacity)
   var parts = List<Lot>()
   for batch in order.batches.sorted_by(batch => -batch.done_by.size) {
+    invariant every i, member in order.members {
+      workload(parts, member.name) + room[i] == member.capacity
+    }
+
     lot = Lot { holder: batch.holder, count: batch.count, done_by: batch.done_by, fate: :waiting }
     if lot.progress() == order.stages.size {
       add_part(edit parts, lot, lot.count, :finished)
@@ -26,23 +34,53 @@ pub fn keep_own(order: Order) -> List<Lot> {
 
 // Gives the waiting lots to members who have room, in the order that the lots are listed.
 pub fn hand_out(members: [Member], lots: [Lot]) -> List<Lot> {
-  var room = members.map(member => member.capacity - lots.sum(lot => lot.count_for(member.name)))
-  var parts = List<Lot>()
-  for lot in lots {
-    var left = lot.count
+  proved require names_differ(members), within_capacity(members, lots)
+  claim within_capacity(members, result)
+  claim waits_only_if_full(members, result)
 
-    // Choosing whoever has the most room splits a lot among as few people as possible.
-    while lot.fate is :waiting and left > 0 {
-      taker = room.find_max_by(spare => spare) else break
-      if room[taker] == 0 { break }
-      taken = min(left, room[taker])
-      room[taker] -= taken
-      left -= taken
-      add_part(edit parts, lot, taken, :assigned(members[taker].name))
+  var room: List<Count> =
+    members.map(member => member.capacity - lots.sum(lot => lot.count_for(member.name)))
+  var parts = List<Lot>()
+  for at, lot in lots {
+    invariant every i, member in members {
+      workload(parts + lots[at..], member.name) + room[i] == member.capacity
     }
 
-    add_part(edit parts, lot, left, lot.fate)
+    invariant if parts.any(part => part.fate is :waiting) {
+      every spare in room { spare == 0 }
+    }
+
+    if lot.fate is :waiting {
+      parts.append(find_takers(members, edit room, lot))
+    } else {
+      parts.push(lot)
+    }
   }
 
+  parts
+}
+
+// Choosing whoever has the most room splits a lot among as few people as possible.
+fn find_takers(members: [Member], edit room: List<Count>, lot: Lot) -> List<Lot> {
+  proved require names_differ(members), room.size == members.size
+  claim room.size == members.size
+  claim every i, member in members { workload(result, member.name) + room[i] == (old room)[i] }
+  claim if result.any(part => part.fate is :waiting) {
+    every spare in room { spare == 0 }
+  }
+
+  var parts = List<Lot>(), left = lot.count
+  while left > 0 {
+    invariant every i, member in members { workload(parts, member.name) + room[i] == (old room)[i] }
+
+    taker = room.find_max_by(spare => spare) else break
+    if room[taker] == 0 { break }
+    taken = min(left, room[taker])
+    room[taker] -= taken
+    left -= taken
+    add_part(edit parts, lot, taken, :assigned(members[taker].name))
+  }
+
+  add_part(edit parts, lot, left, :waiting)
   parts
 }

@@ -1,6 +1,7 @@
 // Decides which pieces to cancel when there are more than the buyer wants.
 import ./lots { Lot, add_part }
 import ./orders { Count }
+import ./rules { workload }
 
 // Decimals can be shared out by weight, and one with no places is shared in whole numbers.
 type Whole = Decimal(0)
@@ -15,6 +16,7 @@ fn rank(lot: Lot) -> Int {
 // Cancels `excess` pieces. Lots of the same rank share the cut in proportion to their sizes.
 pub fn cancel(lots: [Lot], excess: Count) -> List<Lot> {
   require excess <= lots.sum(lot => lot.count)
+  claim every name: Text { workload(result, name) <= workload(lots, name) }
 
   if excess == 0 { return lots }
 
@@ -26,6 +28,8 @@ pub fn cancel(lots: [Lot], excess: Count) -> List<Lot> {
 
   var parts = List<Lot>()
   for at, lot in lots {
+    invariant every name: Text { workload(parts, name) <= workload(lots[..at], name) }
+
     cut = if rank(lot) < boundary { lot.count } else { shares[at] }
     add_part(edit parts, lot, lot.count - cut, lot.fate)
     add_part(edit parts, lot, cut, :canceled)

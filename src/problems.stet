@@ -1,6 +1,7 @@
 // Finds the mistakes in an order that would make its settlement wrong.
 import unicode
 import ./orders { Batch, Order }
+import ./rules { names_differ }
 import ./sheets { sheets_used }
 
 // A batch or a member is identified by its position in the order's list, from 0.
@@ -27,11 +28,16 @@ pub fn Problem.message(self) -> Text {
 }
 
 pub fn find_problem(order: Order) -> Problem? {
+  claim if result is none { names_differ(order.members) }
+
   if order.stages.is_empty() { return :no_stages }
 
   // Names that differ only in case or spacing couldn't be told apart on the handover list.
   var names = Set<Text>(), keys = Set<Text>()
   for at, member in order.members {
+    invariant names_differ(order.members[..at])
+    invariant every other in order.members[..at] { names.has(other.name) }
+
     key = unicode.name_key(member.name)
     if key.is_empty() { return :blank_name(at) }
     if not names.add(member.name) or not keys.add(key) { return :repeated_name(member.name) }

@@ -4,6 +4,7 @@ import ./canceling { cancel }
 import ./lots { Lot }
 import ./orders { Batch, Order, merge }
 import ./problems { find_problem }
+import ./rules
 import ./sheets { SheetMove, plan_moves }
 import ./statements { Statement, draw_up }
 
@@ -16,6 +17,10 @@ pub data Settlement {
 // Keeps the most advanced pieces, reassigns the unfinished ones, and settles each member's account.
 // Fails with a Problem if the order has a mistake in it.
 pub fn resettle(order: Order) -> Settlement {
+  claim fails == (find_problem(order) is not none)
+  claim if succeeds { rules.within_capacity(order.members, result.lots) }
+  claim if succeeds { rules.waits_only_if_full(order.members, result.lots) }
+
   if find_problem(order) is some(problem) { fail problem }
 
   lots = decide_fates(order)
@@ -27,6 +32,8 @@ pub fn resettle(order: Order) -> Settlement {
 // Batches are merged so that a member's share of a cut doesn't depend on how their pieces were
 // entered. The cut comes before the handing out, so that the room that it frees can be filled.
 fn decide_fates(order: Order) -> List<Lot> {
+  proved require rules.names_differ(order.members)
+
   listed = order.batches.sum(batch => batch.count)
   added = Batch { holder: none, count: max(order.quantity - listed, 0), done_by: [] }
   held = keep_own(Order { ..order, batches: merge(order.batches + [added]) })

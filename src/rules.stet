@@ -1,0 +1,26 @@
+// The terms in which the claims state the rules. They call none of the code that they describe.
+import ./lots { Lot }
+import ./orders { Member }
+
+pub spec fn names_differ(members: [Member]) -> Bool {
+  every i in 0..members.size {
+    every j in 0..i { members[i].name != members[j].name }
+  }
+}
+
+// The number of pieces that a member has to finish.
+pub spec fn workload(lots: [Lot], name: Str) -> Int {
+  lots.sum(lot => if lot.fate is :assigned(worker) and worker == name { lot.count } else { 0 })
+}
+
+pub spec fn within_capacity(members: [Member], lots: [Lot]) -> Bool {
+  every member in members { workload(lots, member.name) <= member.capacity }
+}
+
+pub spec fn waits_only_if_full(members: [Member], lots: [Lot]) -> Bool {
+  if lots.any(lot => lot.fate is :waiting) {
+    every member in members { workload(lots, member.name) == member.capacity }
+  } else {
+    true
+  }
+}
