@@ -1,17 +1,23 @@
 // Decides who finishes each piece.
 import ./lots { Lot, add_part }
 import ./orders { Count, Member, Order }
-import ./rules { names_differ, waits_only_if_full, within_capacity, workload }
+import ./rules {
+  keeps_most_advanced, names_differ, pieces_kept, waits_only_if_full, within_capacity, workload,
+}
 
 // Leaves each member as many of their own unfinished pieces as they can finish, the most advanced
 // first. The rest wait. The lots are returned from the most advanced to the least.
 pub fn keep_own(order: Order) -> List<Lot> {
   proved require names_differ(order.members)
   claim within_capacity(order.members, result)
+  claim every lot in result { lot.fate is not :canceled }
+  claim pieces_kept(result) == order.batches.sum(batch => batch.count)
 
   var room: List<Count> = order.members.map(member => member.capacity)
   var parts = List<Lot>()
-  for batch in order.batches.sorted_by(batch => -batch.done_by.size) {
+  batches = order.batches.sorted_by(batch => -batch.done_by.size)
+  for at, batch in batches {
+    invariant pieces_kept(parts) == batches[..at].sum(done => done.count)
     invariant every i, member in order.members {
       workload(parts, member.name) + room[i] == member.capacity
     }
@@ -37,11 +43,20 @@ pub fn hand_out(members: [Member], lots: [Lot]) -> List<Lot> {
   proved require names_differ(members), within_capacity(members, lots)
   claim within_capacity(members, result)
   claim waits_only_if_full(members, result)
+  claim pieces_kept(result) == pieces_kept(lots)
+  claim if keeps_most_advanced(lots) { keeps_most_advanced(result) }
 
   var room: List<Count> =
     members.map(member => member.capacity - lots.sum(lot => lot.count_for(member.name)))
   var parts = List<Lot>()
   for at, lot in lots {
+    invariant pieces_kept(parts) == pieces_kept(lots[..at])
+    invariant every part in parts {
+      any source in lots {
+        source.done_by == part.done_by and (source.fate is :canceled) == (part.fate is :canceled)
+      }
+    }
+
     invariant every i, member in members {
       workload(parts + lots[at..], member.name) + room[i] == member.capacity
     }
@@ -64,6 +79,8 @@ pub fn hand_out(members: [Member], lots: [Lot]) -> List<Lot> {
 fn find_takers(members: [Member], edit room: List<Count>, lot: Lot) -> List<Lot> {
   proved require names_differ(members), room.size == members.size
   claim room.size == members.size
+  claim pieces_kept(result) == lot.count
+  claim every part in result { part.done_by == lot.done_by and part.fate is not :canceled }
   claim every i, member in members { workload(result, member.name) + room[i] == (old room)[i] }
   claim if result.any(part => part.fate is :waiting) {
     every spare in room { spare == 0 }
@@ -71,6 +88,7 @@ fn find_takers(members: [Member], edit room: List<Count>, lot: Lot) -> List<Lot>
 
   var parts = List<Lot>(), left = lot.count
   while left > 0 {
+    invariant pieces_kept(parts) + left == lot.count
     invariant every i, member in members { workload(parts, member.name) + room[i] == (old room)[i] }
 
     taker = room.find_max_by(spare => spare) else break

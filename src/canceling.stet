@@ -1,7 +1,7 @@
 // Decides which pieces to cancel when there are more than the buyer wants.
 import ./lots { Lot, add_part }
 import ./orders { Count }
-import ./rules { workload }
+import ./rules { keeps_most_advanced, pieces_kept, workload }
 
 // Decimals can be shared out by weight, and one with no places is shared in whole numbers.
 type Whole = Decimal(0)
@@ -16,6 +16,9 @@ fn rank(lot: Lot) -> Int {
 // Cancels `excess` pieces. Lots of the same rank share the cut in proportion to their sizes.
 pub fn cancel(lots: [Lot], excess: Count) -> List<Lot> {
   require excess <= lots.sum(lot => lot.count)
+  proved require every lot in lots { lot.fate is not :canceled }
+  claim pieces_kept(result) == pieces_kept(lots) - excess
+  claim keeps_most_advanced(result)
   claim every name: Text { workload(result, name) <= workload(lots, name) }
 
   if excess == 0 { return lots }
@@ -28,6 +31,18 @@ pub fn cancel(lots: [Lot], excess: Count) -> List<Lot> {
 
   var parts = List<Lot>()
   for at, lot in lots {
+    invariant pieces_kept(parts)
+      == pieces_kept(lots[..at])
+        - lots[..at].sum(each => if rank(each) < boundary { each.count } else { 0 })
+        - shares[..at].sum()
+    invariant every part in parts {
+      if part.fate is :canceled {
+        part.progress() <= boundary / 3
+      } else {
+        part.progress() >= boundary / 3
+      }
+    }
+
     invariant every name: Text { workload(parts, name) <= workload(lots[..at], name) }
 
     cut = if rank(lot) < boundary { lot.count } else { shares[at] }
@@ -43,6 +58,11 @@ fn count_below(lots: [Lot], boundary: Int) -> Int {
 }
 
 fn share_out(total: Int, weights: [Int]) -> List<Int> {
+  claim result.size == weights.size and result.sum() == total
+  claim every at, weight in weights {
+    if weight == 0 { result[at] == 0 }
+  }
+
   shares = Whole.units(total).split_by_weights(weights) else panic("some lot has the boundary rank")
   shares.map(share => share.units)
 }

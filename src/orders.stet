@@ -47,6 +47,8 @@ pub fn Batch.credit(self, name: Str, stages: [Stage], value: pure fn(Stage) -> I
 
 // Joins the batches that have the same holder and history, in the place of the first of them.
 pub fn merge(batches: [Batch]) -> List<Batch> {
+  claim result.sum(batch => batch.count) == batches.sum(batch => batch.count)
+
   var merged = List<Batch>()
   for batch in batches {
     twin =

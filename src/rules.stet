@@ -24,3 +24,17 @@ pub spec fn waits_only_if_full(members: [Member], lots: [Lot]) -> Bool {
     true
   }
 }
+
+pub spec fn pieces_kept(lots: [Lot]) -> Int {
+  lots.sum(lot => if lot.fate is :canceled { 0 } else { lot.count })
+}
+
+pub spec fn keeps_most_advanced(lots: [Lot]) -> Bool {
+  every cut in lots {
+    every kept in lots {
+      if cut.fate is :canceled and kept.fate is not :canceled {
+        cut.done_by.size <= kept.done_by.size
+      }
+    }
+  }
+}
