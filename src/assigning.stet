@@ -2,7 +2,8 @@
 import ./lots { Lot, add_part }
 import ./orders { Count, Member, Order }
 import ./rules {
-  keeps_most_advanced, names_differ, pieces_kept, waits_only_if_full, within_capacity, workload,
+  Kind, keeps_most_advanced, names_differ, pieces_in, pieces_kept, pieces_out, waits_only_if_full,
+  within_capacity, workload,
 }
 
 // Leaves each member as many of their own unfinished pieces as they can finish, the most advanced
@@ -10,6 +11,7 @@ import ./rules {
 pub fn keep_own(order: Order) -> List<Lot> {
   proved require names_differ(order.members)
   claim within_capacity(order.members, result)
+  claim every kind: Kind { pieces_out(result, kind) == pieces_in(order.batches, kind) }
   claim every lot in result { lot.fate is not :canceled }
   claim pieces_kept(result) == order.batches.sum(batch => batch.count)
 
@@ -17,6 +19,7 @@ pub fn keep_own(order: Order) -> List<Lot> {
   var parts = List<Lot>()
   batches = order.batches.sorted_by(batch => -batch.done_by.size)
   for at, batch in batches {
+    invariant every kind: Kind { pieces_out(parts, kind) == pieces_in(batches[..at], kind) }
     invariant pieces_kept(parts) == batches[..at].sum(done => done.count)
     invariant every i, member in order.members {
       workload(parts, member.name) + room[i] == member.capacity
@@ -43,6 +46,7 @@ pub fn hand_out(members: [Member], lots: [Lot]) -> List<Lot> {
   proved require names_differ(members), within_capacity(members, lots)
   claim within_capacity(members, result)
   claim waits_only_if_full(members, result)
+  claim every kind: Kind { pieces_out(result, kind) == pieces_out(lots, kind) }
   claim pieces_kept(result) == pieces_kept(lots)
   claim if keeps_most_advanced(lots) { keeps_most_advanced(result) }
 
@@ -50,6 +54,7 @@ pub fn hand_out(members: [Member], lots: [Lot]) -> List<Lot> {
     members.map(member => member.capacity - lots.sum(lot => lot.count_for(member.name)))
   var parts = List<Lot>()
   for at, lot in lots {
+    invariant every kind: Kind { pieces_out(parts, kind) == pieces_out(lots[..at], kind) }
     invariant pieces_kept(parts) == pieces_kept(lots[..at])
     invariant every part in parts {
       any source in lots {
@@ -79,6 +84,7 @@ pub fn hand_out(members: [Member], lots: [Lot]) -> List<Lot> {
 fn find_takers(members: [Member], edit room: List<Count>, lot: Lot) -> List<Lot> {
   proved require names_differ(members), room.size == members.size
   claim room.size == members.size
+  claim every kind: Kind { pieces_out(result, kind) == pieces_out([lot], kind) }
   claim pieces_kept(result) == lot.count
   claim every part in result { part.done_by == lot.done_by and part.fate is not :canceled }
   claim every i, member in members { workload(result, member.name) + room[i] == (old room)[i] }
@@ -88,6 +94,10 @@ fn find_takers(members: [Member], edit room: List<Count>, lot: Lot) -> List<Lot>
 
   var parts = List<Lot>(), left = lot.count
   while left > 0 {
+    invariant every kind: Kind {
+      pieces_out(parts + [Lot { ..lot, count: left }], kind) == pieces_out([lot], kind)
+    }
+
     invariant pieces_kept(parts) + left == lot.count
     invariant every i, member in members { workload(parts, member.name) + room[i] == (old room)[i] }
 

@@ -1,7 +1,7 @@
 // Decides which pieces to cancel when there are more than the buyer wants.
 import ./lots { Lot, add_part }
 import ./orders { Count }
-import ./rules { keeps_most_advanced, pieces_kept, workload }
+import ./rules { Kind, keeps_most_advanced, pieces_kept, pieces_out, workload }
 
 // Decimals can be shared out by weight, and one with no places is shared in whole numbers.
 type Whole = Decimal(0)
@@ -19,6 +19,7 @@ pub fn cancel(lots: [Lot], excess: Count) -> List<Lot> {
   proved require every lot in lots { lot.fate is not :canceled }
   claim pieces_kept(result) == pieces_kept(lots) - excess
   claim keeps_most_advanced(result)
+  claim every kind: Kind { pieces_out(result, kind) == pieces_out(lots, kind) }
   claim every name: Text { workload(result, name) <= workload(lots, name) }
 
   if excess == 0 { return lots }
@@ -31,6 +32,7 @@ pub fn cancel(lots: [Lot], excess: Count) -> List<Lot> {
 
   var parts = List<Lot>()
   for at, lot in lots {
+    invariant every kind: Kind { pieces_out(parts, kind) == pieces_out(lots[..at], kind) }
     invariant pieces_kept(parts)
       == pieces_kept(lots[..at])
         - lots[..at].sum(each => if rank(each) < boundary { each.count } else { 0 })

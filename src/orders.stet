@@ -1,5 +1,6 @@
 // What the secretary enters: a shared order as it stands on the day of a change.
 import json { Json }
+import ./rules { Kind, pieces_in }
 
 pub type Count = Int where 0 <= it
 pub type Shillings = Decimal(2)
@@ -47,10 +48,13 @@ pub fn Batch.credit(self, name: Str, stages: [Stage], value: pure fn(Stage) -> I
 
 // Joins the batches that have the same holder and history, in the place of the first of them.
 pub fn merge(batches: [Batch]) -> List<Batch> {
+  claim every kind: Kind { pieces_in(result, kind) == pieces_in(batches, kind) }
   claim result.sum(batch => batch.count) == batches.sum(batch => batch.count)
 
   var merged = List<Batch>()
-  for batch in batches {
+  for done, batch in batches {
+    invariant every kind: Kind { pieces_in(merged, kind) == pieces_in(batches[..done], kind) }
+
     twin =
       merged.find_where(other => other.holder == batch.holder and other.done_by == batch.done_by)
     if twin is some(at) { merged[at].count += batch.count } else { merged.push(batch) }

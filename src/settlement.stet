@@ -18,6 +18,7 @@ pub data Settlement {
 // Fails with a Problem if the order has a mistake in it.
 pub fn resettle(order: Order) -> Settlement {
   claim fails == (find_problem(order) is not none)
+  claim if succeeds { rules.no_piece_is_lost(order, result.lots) }
   claim if succeeds { rules.pieces_kept(result.lots) == order.quantity }
   claim if succeeds { rules.keeps_most_advanced(result.lots) }
   claim if succeeds { rules.within_capacity(order.members, result.lots) }
