@@ -1,7 +1,7 @@
 // Finds the mistakes in an order that would make its settlement wrong.
 import unicode
 import ./orders { Batch, Order }
-import ./rules { names_differ }
+import ./rules { names_differ, workers_are_members }
 import ./sheets { sheets_used }
 
 // A batch or a member is identified by its position in the order's list, from 0.
@@ -29,12 +29,19 @@ pub fn Problem.message(self) -> Text {
 
 pub fn find_problem(order: Order) -> Problem? {
   claim if result is none { names_differ(order.members) }
+  claim if result is none {
+    every batch in order.batches { workers_are_members(order.members, batch.done_by) }
+  }
 
   if order.stages.is_empty() { return :no_stages }
 
   // Names that differ only in case or spacing couldn't be told apart on the handover list.
   var names = Set<Text>(), keys = Set<Text>()
   for at, member in order.members {
+    invariant every name in names {
+      any other in order.members[..at] { other.name == name }
+    }
+
     invariant names_differ(order.members[..at])
     invariant every other in order.members[..at] { names.has(other.name) }
 

@@ -1,6 +1,7 @@
 // The terms in which the claims state the rules. They call none of the code that they describe.
 import ./lots { Lot }
-import ./orders { Batch, Member, Order }
+import ./orders { Batch, Member, Order, Stage }
+import ./statements { Statement }
 
 pub spec fn names_differ(members: [Member]) -> Bool {
   every i in 0..members.size {
@@ -67,4 +68,41 @@ pub spec fn no_piece_is_lost(order: Order, lots: [Lot]) -> Bool {
     pieces_out(lots, kind) - pieces_in(order.batches, kind)
       == if kind.holder is none and kind.done_by.size == 0 { added } else { 0 }
   }
+}
+
+// A stage that doesn't exist pays nothing, but an order that mentions one is refused.
+pub spec fn cents_for(stages: [Stage], stage: Int) -> Int {
+  if 0 <= stage < stages.size { stages[stage].rate.units } else { 0 }
+}
+
+// The pay for those stages of one piece that have this member's name against them.
+pub spec fn cents_per_piece(stages: [Stage], done_by: [Text], name: Str) -> Int {
+  range_list(0, done_by.size)
+    .sum(at => if done_by.get(at) == name { cents_for(stages, at) } else { 0 })
+}
+
+pub spec fn cents_earned(order: Order, name: Str) -> Int {
+  order.batches.sum(batch => batch.count * cents_per_piece(order.stages, batch.done_by, name))
+}
+
+pub spec fn pays_whoever_did_the_work(order: Order, statements: [Statement]) -> Bool {
+  statements.size == order.members.size and every at, member in order.members {
+    statements[at].name == member.name
+      and statements[at].earned.units == cents_earned(order, member.name)
+  }
+}
+
+pub spec fn workers_are_members(members: [Member], done_by: [Text]) -> Bool {
+  every worker in done_by {
+    any member in members { member.name == worker }
+  }
+}
+
+// What one piece's completed stages are worth, whoever did them.
+pub spec fn cents_in_piece(stages: [Stage], done_by: [Text]) -> Int {
+  range_list(0, done_by.size).sum(at => cents_for(stages, at))
+}
+
+pub spec fn cents_in_all_pieces(order: Order) -> Int {
+  order.batches.sum(batch => batch.count * cents_in_piece(order.stages, batch.done_by))
 }

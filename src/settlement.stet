@@ -3,6 +3,7 @@ import ./assigning { hand_out, keep_own }
 import ./canceling { cancel }
 import ./lots { Lot }
 import ./orders { Batch, Order, merge }
+import ./paid_once { order_is_paid_once }
 import ./problems { find_problem }
 import ./rules
 import ./sheets { SheetMove, plan_moves }
@@ -18,6 +19,11 @@ pub data Settlement {
 // Fails with a Problem if the order has a mistake in it.
 pub fn resettle(order: Order) -> Settlement {
   claim fails == (find_problem(order) is not none)
+  claim if succeeds { rules.pays_whoever_did_the_work(order, result.statements) }
+  claim if succeeds {
+    result.statements.sum(statement => statement.earned.units) == rules.cents_in_all_pieces(order)
+  }
+
   claim if succeeds { rules.no_piece_is_lost(order, result.lots) }
   claim if succeeds { rules.pieces_kept(result.lots) == order.quantity }
   claim if succeeds { rules.keeps_most_advanced(result.lots) }
@@ -29,6 +35,7 @@ pub fn resettle(order: Order) -> Settlement {
   lots = decide_fates(order)
   sheet_moves = plan_moves(order, lots)
   statements = order.members.map(member => draw_up(order, lots, sheet_moves, member))
+  proof order_is_paid_once(order)
   Settlement { lots, sheet_moves, statements }
 }
 

@@ -1,6 +1,7 @@
 // Works out what each member has earned and what they owe.
 import ./lots { Lot }
 import ./orders { Amount, Count, Member, Order, Shillings }
+import ./rules { cents_earned }
 import ./sheets { SheetAccount, SheetMove }
 
 pub data Statement {
@@ -23,6 +24,8 @@ pub fn Statement.debt(self) -> Amount { max(-@balance(), 0) }
 pub fn Statement.debt_when_done(self) -> Amount { max(@debt() - @to_earn, 0) }
 
 pub fn draw_up(order: Order, lots: [Lot], moves: [SheetMove], member: Member) -> Statement {
+  claim result.name == member.name and result.earned.units == cents_earned(order, member.name)
+
   name = member.name
   earned = order.batches.sum(batch => batch.credit(name, order.stages, stage => stage.rate.units))
   to_earn = lots.sum(lot => lot.work_left(name, order.stages, stage => stage.rate.units))
