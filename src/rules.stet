@@ -1,6 +1,7 @@
 // The terms in which the claims state the rules. They call none of the code that they describe.
 import ./lots { Lot }
 import ./orders { Batch, Member, Order, Stage }
+import ./sheets { SheetAccount, SheetMove }
 import ./statements { Statement }
 
 pub spec fn names_differ(members: [Member]) -> Bool {
@@ -105,4 +106,45 @@ pub spec fn cents_in_piece(stages: [Stage], done_by: [Text]) -> Int {
 
 pub spec fn cents_in_all_pieces(order: Order) -> Int {
   order.batches.sum(batch => batch.count * cents_in_piece(order.stages, batch.done_by))
+}
+
+pub spec fn sheets_sent(moves: [SheetMove], name: Str) -> Int {
+  moves.sum(move => if move.from == name { move.count } else { 0 })
+}
+
+pub spec fn sheets_received(moves: [SheetMove], name: Str) -> Int {
+  moves.sum(move => if move.to == name { move.count } else { 0 })
+}
+
+pub spec fn accounts_for_every_sheet(
+  member: Member,
+  moves: [SheetMove],
+  account: SheetAccount,
+) -> Bool {
+  account.issued == member.sheets_issued
+    and account.received == sheets_received(moves, member.name)
+    and account.transferred + account.returned == sheets_sent(moves, member.name)
+    and account.issued + account.received
+      == account.used + account.to_use + account.transferred + account.returned + account.charged
+}
+
+spec fn sheets_for(stages: [Stage], stage: Int) -> Int {
+  if 0 <= stage < stages.size { stages[stage].sheets } else { 0 }
+}
+
+spec fn sheets_per_piece(stages: [Stage], done_by: [Text], name: Str) -> Int {
+  range_list(0, done_by.size)
+    .sum(at => if done_by.get(at) == name { sheets_for(stages, at) } else { 0 })
+}
+
+pub spec fn sheets_worked(order: Order, name: Str) -> Int {
+  order.batches.sum(batch => batch.count * sheets_per_piece(order.stages, batch.done_by, name))
+}
+
+// Nothing comes off a member's earnings but their advance and the price of their missing sheets.
+pub spec fn deducts_fairly(order: Order, member: Member, statement: Statement) -> Bool {
+  missing = member.sheets_issued - member.sheets_held - sheets_worked(order, member.name)
+  statement.advance == member.advance
+    and statement.sheets.charged == missing
+    and statement.sheet_charge.units == order.sheet_price.units * statement.sheets.charged
 }

@@ -24,6 +24,16 @@ pub fn resettle(order: Order) -> Settlement {
     result.statements.sum(statement => statement.earned.units) == rules.cents_in_all_pieces(order)
   }
 
+  claim if succeeds {
+    every at, member in order.members {
+      rules.accounts_for_every_sheet(member, result.sheet_moves, result.statements[at].sheets)
+    }
+  }
+
+  claim if succeeds {
+    every at, member in order.members { rules.deducts_fairly(order, member, result.statements[at]) }
+  }
+
   claim if succeeds { rules.no_piece_is_lost(order, result.lots) }
   claim if succeeds { rules.pieces_kept(result.lots) == order.quantity }
   claim if succeeds { rules.keeps_most_advanced(result.lots) }

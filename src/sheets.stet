@@ -1,6 +1,7 @@
 // Accounts for the sheet metal, and moves it to where the work has gone.
 import ./lots { Lot }
 import ./orders { Count, Member, Order, Stage }
+import ./rules { names_differ, sheets_received, sheets_sent, sheets_worked }
 
 // `from` and `to` are members' names, or none for the store.
 pub data SheetMove { from: Text?, to: Text?, count: Count }
@@ -18,6 +19,8 @@ pub data SheetAccount {
 
 // The sheets that went into the stages that a member has completed.
 pub fn sheets_used(order: Order, name: Str) -> Int {
+  claim result == sheets_worked(order, name)
+
   order.batches.sum(batch => batch.credit(name, order.stages, stage => stage.sheets))
 }
 
@@ -29,12 +32,25 @@ fn sheets_needed(stages: [Stage], lots: [Lot], name: Str) -> Int {
 // Leaves each member with exactly the sheets that they need. Spare sheets go to members who are
 // short, and the store takes back or supplies the difference.
 pub fn plan_moves(order: Order, lots: [Lot]) -> List<SheetMove> {
+  proved require names_differ(order.members)
+  claim every member in order.members {
+    member.sheets_held + net_gain(result, member.name)
+      == sheets_needed(order.stages, lots, member.name)
+  }
+
   members = order.members
   var spare =
     members.map(member => member.sheets_held - sheets_needed(order.stages, lots, member.name))
   var moves = List<SheetMove>()
+  spec at_first = spare
   for giver in 0..members.size {
+    invariant every i, member in members { spare[i] == at_first[i] + net_gain(moves, member.name) }
+
     for taker in 0..members.size {
+      invariant every i, member in members {
+        spare[i] == at_first[i] + net_gain(moves, member.name)
+      }
+
       count = min(spare[giver], -spare[taker])
       if count <= 0 { continue }
       moves.push(SheetMove { from: members[giver].name, to: members[taker].name, count })
@@ -44,6 +60,10 @@ pub fn plan_moves(order: Order, lots: [Lot]) -> List<SheetMove> {
   }
 
   for at, member in members {
+    invariant every i, other in members {
+      at_first[i] + net_gain(moves, other.name) == if i < at { 0 } else { spare[i] }
+    }
+
     if spare[at] > 0 {
       moves.push(SheetMove { from: member.name, to: none, count: spare[at] })
     }
@@ -54,6 +74,10 @@ pub fn plan_moves(order: Order, lots: [Lot]) -> List<SheetMove> {
   }
 
   moves
+}
+
+spec fn net_gain(moves: [SheetMove], name: Str) -> Int {
+  sheets_received(moves, name) - sheets_sent(moves, name)
 }
 
 pub fn account(order: Order, lots: [Lot], moves: [SheetMove], member: Member) -> SheetAccount {

@@ -1,7 +1,7 @@
 // Works out what each member has earned and what they owe.
 import ./lots { Lot }
 import ./orders { Amount, Count, Member, Order, Shillings }
-import ./rules { cents_earned }
+import ./rules { cents_earned, deducts_fairly }
 import ./sheets { SheetAccount, SheetMove }
 
 pub data Statement {
@@ -23,17 +23,24 @@ pub fn Statement.debt(self) -> Amount { max(-@balance(), 0) }
 // The part of the debt that the assigned work won't pay off.
 pub fn Statement.debt_when_done(self) -> Amount { max(@debt() - @to_earn, 0) }
 
+fn earnings(order: Order, name: Str) -> Amount {
+  claim result.units == cents_earned(order, name)
+
+  cents = order.batches.sum(batch => batch.credit(name, order.stages, stage => stage.rate.units))
+  Shillings.units(cents)
+}
+
 pub fn draw_up(order: Order, lots: [Lot], moves: [SheetMove], member: Member) -> Statement {
+  claim deducts_fairly(order, member, result)
   claim result.name == member.name and result.earned.units == cents_earned(order, member.name)
 
   name = member.name
-  earned = order.batches.sum(batch => batch.credit(name, order.stages, stage => stage.rate.units))
   to_earn = lots.sum(lot => lot.work_left(name, order.stages, stage => stage.rate.units))
   account = sheets.account(order, lots, moves, member)
   Statement {
     name,
     to_finish: lots.sum(lot => lot.count_for(name)),
-    earned: Shillings.units(earned),
+    earned: earnings(order, name),
     to_earn: Shillings.units(to_earn),
     advance: member.advance,
     sheet_charge: order.sheet_price * account.charged,
