@@ -2,8 +2,8 @@
 import ./lots { Lot, add_part }
 import ./orders { Count, Member, Order }
 import ./rules {
-  Kind, keeps_most_advanced, names_differ, pieces_in, pieces_kept, pieces_out, waits_only_if_full,
-  within_capacity, workload,
+  Kind, fates_are_honest, is_member, keeps_most_advanced, names_differ, pieces_in, pieces_kept,
+  pieces_out, waits_only_if_full, within_capacity, workload,
 }
 
 // Leaves each member as many of their own unfinished pieces as they can finish, the most advanced
@@ -11,6 +11,7 @@ import ./rules {
 pub fn keep_own(order: Order) -> List<Lot> {
   proved require names_differ(order.members)
   claim within_capacity(order.members, result)
+  claim fates_are_honest(order.stages.size, order.members, result)
   claim every kind: Kind { pieces_out(result, kind) == pieces_in(order.batches, kind) }
   claim every lot in result { lot.fate is not :canceled }
   claim pieces_kept(result) == order.batches.sum(batch => batch.count)
@@ -46,6 +47,12 @@ pub fn hand_out(members: [Member], lots: [Lot]) -> List<Lot> {
   proved require names_differ(members), within_capacity(members, lots)
   claim within_capacity(members, result)
   claim waits_only_if_full(members, result)
+  claim every stage_count: Int {
+    if fates_are_honest(stage_count, members, lots) {
+      fates_are_honest(stage_count, members, result)
+    }
+  }
+
   claim every kind: Kind { pieces_out(result, kind) == pieces_out(lots, kind) }
   claim pieces_kept(result) == pieces_kept(lots)
   claim if keeps_most_advanced(lots) { keeps_most_advanced(result) }
@@ -86,7 +93,11 @@ fn find_takers(members: [Member], edit room: List<Count>, lot: Lot) -> List<Lot>
   claim room.size == members.size
   claim every kind: Kind { pieces_out(result, kind) == pieces_out([lot], kind) }
   claim pieces_kept(result) == lot.count
-  claim every part in result { part.done_by == lot.done_by and part.fate is not :canceled }
+  claim every part in result { part.done_by == lot.done_by }
+  claim every part in result {
+    part.fate is :waiting or (part.fate is :assigned(worker) and is_member(members, worker))
+  }
+
   claim every i, member in members { workload(result, member.name) + room[i] == (old room)[i] }
   claim if result.any(part => part.fate is :waiting) {
     every spare in room { spare == 0 }

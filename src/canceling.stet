@@ -20,6 +20,11 @@ pub fn cancel(lots: [Lot], excess: Count) -> List<Lot> {
   claim pieces_kept(result) == pieces_kept(lots) - excess
   claim keeps_most_advanced(result)
   claim every kind: Kind { pieces_out(result, kind) == pieces_out(lots, kind) }
+  claim every part in result {
+    part.fate is :canceled
+      or any lot in lots { lot.done_by == part.done_by and lot.fate == part.fate }
+  }
+
   claim every name: Text { workload(result, name) <= workload(lots, name) }
 
   if excess == 0 { return lots }

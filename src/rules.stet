@@ -10,6 +10,10 @@ pub spec fn names_differ(members: [Member]) -> Bool {
   }
 }
 
+pub spec fn is_member(members: [Member], name: Str) -> Bool {
+  any member in members { member.name == name }
+}
+
 // The number of pieces that a member has to finish.
 pub spec fn workload(lots: [Lot], name: Str) -> Int {
   lots.sum(lot => if lot.fate is :assigned(worker) and worker == name { lot.count } else { 0 })
@@ -24,6 +28,18 @@ pub spec fn waits_only_if_full(members: [Member], lots: [Lot]) -> Bool {
     every member in members { workload(lots, member.name) == member.capacity }
   } else {
     true
+  }
+}
+
+// Without this, capacity could be dodged by calling a piece finished or giving it to a stranger.
+pub spec fn fates_are_honest(stage_count: Int, members: [Member], lots: [Lot]) -> Bool {
+  every lot in lots {
+    match lot.fate {
+      :finished => lot.done_by.size == stage_count
+      :assigned(worker) => lot.done_by.size != stage_count and is_member(members, worker)
+      :waiting => lot.done_by.size != stage_count
+      :canceled => true
+    }
   }
 }
 
@@ -94,9 +110,7 @@ pub spec fn pays_whoever_did_the_work(order: Order, statements: [Statement]) -> 
 }
 
 pub spec fn workers_are_members(members: [Member], done_by: [Text]) -> Bool {
-  every worker in done_by {
-    any member in members { member.name == worker }
-  }
+  every worker in done_by { is_member(members, worker) }
 }
 
 // What one piece's completed stages are worth, whoever did them.

@@ -37,6 +37,10 @@ pub fn resettle(order: Order) -> Settlement {
   claim if succeeds { rules.no_piece_is_lost(order, result.lots) }
   claim if succeeds { rules.pieces_kept(result.lots) == order.quantity }
   claim if succeeds { rules.keeps_most_advanced(result.lots) }
+  claim if succeeds {
+    rules.fates_are_honest(order.stages.size, order.members, result.lots)
+  }
+
   claim if succeeds { rules.within_capacity(order.members, result.lots) }
   claim if succeeds { rules.waits_only_if_full(order.members, result.lots) }
 
