@@ -52,9 +52,7 @@ pub fn merge(batches: [Batch]) -> List<Batch> {
   claim result.sum(batch => batch.count) == batches.sum(batch => batch.count)
 
   var merged = List<Batch>()
-  for done, batch in batches {
-    invariant every kind: Kind { pieces_in(merged, kind) == pieces_in(batches[..done], kind) }
-
+  for batch in batches {
     twin =
       merged.find_where(other => other.holder == batch.holder and other.done_by == batch.done_by)
     if twin is some(at) { merged[at].count += batch.count } else { merged.push(batch) }

@@ -49,6 +49,8 @@ proof fn piece_is_paid_once(stages: [Stage], members: [Member], done_by: [Text])
   )
 }
 
+// The prover can do without this step, but it's the heart of the argument: one member has the
+// worker's name, and everyone else gets nothing for the stage.
 proof fn stage_is_paid_once(members: [Member], worker: Str, cents: Int) {
   require names_differ(members), any member in members { member.name == worker }
   claim members.sum(member => if worker == member.name { cents } else { 0 }) == cents

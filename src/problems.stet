@@ -42,7 +42,6 @@ pub fn find_problem(order: Order) -> Problem? {
       any other in order.members[..at] { other.name == name }
     }
 
-    invariant names_differ(order.members[..at])
     invariant every other in order.members[..at] { names.has(other.name) }
 
     key = unicode.name_key(member.name)
