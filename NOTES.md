@@ -21,3 +21,26 @@
 4. Unstarted pieces are canceled before started ones, and the most advanced pieces are kept.
 5. No piece is lost, and exactly as many are kept as the buyer wants.
 6. No piece waits while a member has room for it.
+
+## Other rules
+
+- A piece is more advanced if more of its stages are complete. A part-done stage earns nothing, and
+  its sheets have to be entered as held, or they're charged for.
+- Among equally advanced pieces, those in the store are canceled first, then those that their holder
+  can't finish, and a member's own work last.
+- Batches that tie share a cut in proportion to their sizes, by largest remainder, and an exact tie
+  falls on the one listed first. Batches with the same holder and history count as one.
+- A member keeps their own most advanced pieces, up to their capacity. Other pieces go, the most
+  advanced first, to whoever has the most room left, or on a tie to the member listed first.
+- A quantity above the number of pieces entered adds unstarted pieces.
+- Finished pieces take no capacity, and stay with their holder for delivery, even one who drops out.
+- A canceled piece that was started goes to the store. It stays in the revised order, so a later
+  list shows it as canceled again, unless it's taken up. Even finished pieces can be canceled, so
+  the quantity has to include any that were delivered.
+- Spare sheets go to members who are short, in the order listed. The store takes back the rest, or
+  supplies what's lacking. Its stock isn't tracked.
+- A debt stays with the member who ran it up, and doesn't move with the work.
+- An order is refused if it has no stages, a blank name, two names that differ only in case or
+  surrounding spaces, a batch with an unknown name or too many stages, a member who used and holds
+  more sheets than were issued, or totals that could overflow 64 bits.
+- A batch has to spell a name exactly as the list of members does. An unknown JSON field is refused.
