@@ -155,10 +155,20 @@ pub spec fn sheets_worked(order: Order, name: Str) -> Int {
   order.batches.sum(batch => batch.count * sheets_per_piece(order.stages, batch.done_by, name))
 }
 
+pub spec fn sheets_missing(order: Order, member: Member) -> Int {
+  member.sheets_issued - member.sheets_held - sheets_worked(order, member.name)
+}
+
 // Nothing comes off a member's earnings but their advance and the price of their missing sheets.
 pub spec fn deducts_fairly(order: Order, member: Member, statement: Statement) -> Bool {
-  missing = member.sheets_issued - member.sheets_held - sheets_worked(order, member.name)
   statement.advance == member.advance
-    and statement.sheets.charged == missing
+    and statement.sheets.charged == sheets_missing(order, member)
     and statement.sheet_charge.units == order.sheet_price.units * statement.sheets.charged
+}
+
+// What the cooperative owes a member, from the order alone. It's negative if they're in debt.
+pub spec fn cents_owed(order: Order, member: Member) -> Int {
+  cents_earned(order, member.name)
+    - member.advance.units
+    - order.sheet_price.units * sheets_missing(order, member)
 }

@@ -34,6 +34,14 @@ pub fn resettle(order: Order) -> Settlement {
     every at, member in order.members { rules.deducts_fairly(order, member, result.statements[at]) }
   }
 
+  // What the secretary pays out and collects.
+  claim if succeeds {
+    every at, member in order.members {
+      result.statements[at].pay_due().units == max(rules.cents_owed(order, member), 0)
+        and result.statements[at].debt().units == max(-rules.cents_owed(order, member), 0)
+    }
+  }
+
   claim if succeeds { rules.no_piece_is_lost(order, result.lots) }
   claim if succeeds { rules.pieces_kept(result.lots) == order.quantity }
   claim if succeeds { rules.keeps_most_advanced(result.lots) }

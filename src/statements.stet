@@ -17,8 +17,20 @@ pub data Statement {
 // What the cooperative owes the member today. It's negative if the member is in debt.
 pub fn Statement.balance(self) -> Shillings { @earned - @advance - @sheet_charge }
 
-pub fn Statement.pay_due(self) -> Amount { max(@balance(), 0) }
-pub fn Statement.debt(self) -> Amount { max(-@balance(), 0) }
+pub fn Statement.pay_due(self) -> Amount {
+  // A payment never takes the cash that a member has had above what they've earned.
+  claim result == 0 or @advance.units + result.units <= @earned.units
+
+  max(@balance(), 0)
+}
+
+pub fn Statement.debt(self) -> Amount {
+  // Nobody is asked for more than they had in cash and lost in sheets, or is both paid and billed.
+  claim result.units <= @advance.units + @sheet_charge.units
+  claim result == 0 or @pay_due() == 0
+
+  max(-@balance(), 0)
+}
 
 // The part of the debt that the assigned work won't pay off.
 pub fn Statement.debt_when_done(self) -> Amount { max(@debt() - @to_earn, 0) }
