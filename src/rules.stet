@@ -172,3 +172,17 @@ pub spec fn cents_owed(order: Order, member: Member) -> Int {
     - member.advance.units
     - order.sheet_price.units * sheets_missing(order, member)
 }
+
+// Whoever finishes a piece gets the rest of its price, so no completed stage is paid again.
+pub spec fn cents_to_earn(stages: [Stage], lots: [Lot], name: Str) -> Int {
+  lots.sum(lot => if lot.fate is :assigned(worker) and worker == name {
+    lot.count * (stages.sum(stage => stage.rate.units) - cents_in_piece(stages, lot.done_by))
+  } else {
+    0
+  })
+}
+
+pub spec fn states_work_ahead(stages: [Stage], lots: [Lot], statement: Statement) -> Bool {
+  statement.to_finish == workload(lots, statement.name)
+    and statement.to_earn.units == cents_to_earn(stages, lots, statement.name)
+}

@@ -52,6 +52,22 @@ pub fn resettle(order: Order) -> Settlement {
   claim if succeeds { rules.within_capacity(order.members, result.lots) }
   claim if succeeds { rules.waits_only_if_full(order.members, result.lots) }
 
+  // Each statement describes the work that the lots assign, so it's within capacity too.
+  claim if succeeds {
+    every at, member in order.members {
+      rules.states_work_ahead(order.stages, result.lots, result.statements[at])
+        and result.statements[at].to_finish <= member.capacity
+    }
+  }
+
+  claim if succeeds {
+    every at, member in order.members {
+      to_earn = rules.cents_to_earn(order.stages, result.lots, member.name)
+      result.statements[at].debt_when_done().units
+        == max(-rules.cents_owed(order, member) - to_earn, 0)
+    }
+  }
+
   if find_problem(order) is some(problem) { fail problem }
 
   lots = decide_fates(order)

@@ -1,7 +1,7 @@
 // Works out what each member has earned and what they owe.
 import ./lots { Lot }
-import ./orders { Amount, Count, Member, Order, Shillings }
-import ./rules { cents_earned, deducts_fairly }
+import ./orders { Amount, Count, Member, Order, Shillings, Stage }
+import ./rules { cents_earned, cents_in_piece, cents_to_earn, deducts_fairly, states_work_ahead }
 import ./sheets { SheetAccount, SheetMove }
 
 pub data Statement {
@@ -42,18 +42,31 @@ fn earnings(order: Order, name: Str) -> Amount {
   Shillings.units(cents)
 }
 
+fn earnings_ahead(stages: [Stage], lots: [Lot], name: Str) -> Amount {
+  claim result.units == cents_to_earn(stages, lots, name)
+
+  prove every lot in lots {
+    if lot.done_by.size <= stages.size {
+      stages[lot.done_by.size..].sum(stage => stage.rate.units)
+        == stages.sum(stage => stage.rate.units) - cents_in_piece(stages, lot.done_by)
+    }
+  }
+
+  Shillings.units(lots.sum(lot => lot.work_left(name, stages, stage => stage.rate.units)))
+}
+
 pub fn draw_up(order: Order, lots: [Lot], moves: [SheetMove], member: Member) -> Statement {
   claim deducts_fairly(order, member, result)
+  claim states_work_ahead(order.stages, lots, result)
   claim result.name == member.name and result.earned.units == cents_earned(order, member.name)
 
   name = member.name
-  to_earn = lots.sum(lot => lot.work_left(name, order.stages, stage => stage.rate.units))
   account = sheets.account(order, lots, moves, member)
   Statement {
     name,
     to_finish: lots.sum(lot => lot.count_for(name)),
     earned: earnings(order, name),
-    to_earn: Shillings.units(to_earn),
+    to_earn: earnings_ahead(order.stages, lots, name),
     advance: member.advance,
     sheet_charge: order.sheet_price * account.charged,
     sheets: account,
