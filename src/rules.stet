@@ -57,6 +57,25 @@ pub spec fn keeps_most_advanced(lots: [Lot]) -> Bool {
   }
 }
 
+// Whether a lot is in the wrong hands for its fate.
+pub spec fn is_misplaced(lot: Lot) -> Bool {
+  match lot.fate {
+    :finished => false
+    :assigned(worker) => lot.holder != worker
+    :waiting => lot.holder is not none
+    :canceled => lot.holder is not none and lot.done_by.size > 0
+  }
+}
+
+// The unfinished pieces that a member had before the handovers, and any finished ones that were
+// canceled. A canceled piece that was never started doesn't exist, so it isn't counted.
+pub spec fn pieces_on_bench(lots: [Lot], name: Str) -> Int {
+  lots.sum(lot => {
+    exists = lot.fate is not :canceled or lot.done_by.size > 0
+    if lot.holder == name and exists and lot.fate is not :finished { lot.count } else { 0 }
+  })
+}
+
 // Pieces of one kind can't be told apart.
 pub data Kind { holder: Text?, done_by: List<Text> }
 

@@ -89,7 +89,18 @@ fn decide_fates(order: Order) -> List<Lot> {
 }
 
 // The lots that change hands, each from its `holder` to its `new_holder()`.
-pub fn Settlement.handovers(self) -> List<Lot> { @lots.filter(lot => lot.changes_hands()) }
+pub fn Settlement.handovers(self) -> List<Lot> {
+  claim result == @lots.filter(lot => rules.is_misplaced(lot))
+
+  // Following the list leaves each member with as many pieces as they have to finish.
+  claim every name: Text {
+    given = result.sum(lot => if lot.holder == name { lot.count } else { 0 })
+    received = result.sum(lot => if lot.new_holder() == name { lot.count } else { 0 })
+    rules.pieces_on_bench(@lots, name) - given + received == rules.workload(@lots, name)
+  }
+
+  @lots.filter(lot => lot.changes_hands())
+}
 
 // The order as it stands once the handovers are made, which is where the next change starts from.
 // Canceled pieces that were started stay on its books, so that the work on them is still credited
