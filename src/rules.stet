@@ -14,6 +14,10 @@ pub spec fn is_member(members: [Member], name: Str) -> Bool {
   any member in members { member.name == name }
 }
 
+pub spec fn is_member_or_store(members: [Member], place: Text?) -> Bool {
+  if place is some(name) { is_member(members, name) } else { true }
+}
+
 // The number of pieces that a member has to finish.
 pub spec fn workload(lots: [Lot], name: Str) -> Int {
   lots.sum(lot => if lot.fate is :assigned(worker) and worker == name { lot.count } else { 0 })
@@ -149,6 +153,10 @@ pub spec fn sheets_received(moves: [SheetMove], name: Str) -> Int {
   moves.sum(move => if move.to == name { move.count } else { 0 })
 }
 
+spec fn sheets_returned(moves: [SheetMove], name: Str) -> Int {
+  moves.sum(move => if move.from == name and move.to is none { move.count } else { 0 })
+}
+
 pub spec fn accounts_for_every_sheet(
   member: Member,
   moves: [SheetMove],
@@ -156,6 +164,7 @@ pub spec fn accounts_for_every_sheet(
 ) -> Bool {
   account.issued == member.sheets_issued
     and account.received == sheets_received(moves, member.name)
+    and account.returned == sheets_returned(moves, member.name)
     and account.transferred + account.returned == sheets_sent(moves, member.name)
     and account.issued + account.received
       == account.used + account.to_use + account.transferred + account.returned + account.charged
@@ -174,6 +183,44 @@ pub spec fn sheets_worked(order: Order, name: Str) -> Int {
   order.batches.sum(batch => batch.count * sheets_per_piece(order.stages, batch.done_by, name))
 }
 
+pub spec fn sheets_in_piece(stages: [Stage], done_by: [Text]) -> Int {
+  range_list(0, done_by.size).sum(at => sheets_for(stages, at))
+}
+
+// The sheets that a member's assigned pieces still lack.
+pub spec fn sheets_to_use(stages: [Stage], lots: [Lot], name: Str) -> Int {
+  lots.sum(lot => if lot.fate is :assigned(worker) and worker == name {
+    lot.count * (stages.sum(stage => stage.sheets) - sheets_in_piece(stages, lot.done_by))
+  } else {
+    0
+  })
+}
+
+// A member gives up only what they can spare and receives only what they lack, so the moves can be
+// made in any order. They end with exactly what their work needs.
+pub spec fn supplies_the_work(
+  stages: [Stage],
+  lots: [Lot],
+  moves: [SheetMove],
+  member: Member,
+) -> Bool {
+  needed = sheets_to_use(stages, lots, member.name)
+  sheets_sent(moves, member.name) == max(member.sheets_held - needed, 0)
+    and sheets_received(moves, member.name) == max(needed - member.sheets_held, 0)
+}
+
+pub spec fn stays_in_the_cooperative(members: [Member], move: SheetMove) -> Bool {
+  is_member_or_store(members, move.from)
+    and is_member_or_store(members, move.to)
+    and move.from != move.to
+    and move.count > 0
+}
+
+// The store supplies no sheet while it takes one back.
+pub spec fn uses_spare_sheets_first(moves: [SheetMove]) -> Bool {
+  moves.all(move => move.from is not none) or moves.all(move => move.to is not none)
+}
+
 pub spec fn sheets_missing(order: Order, member: Member) -> Int {
   member.sheets_issued - member.sheets_held - sheets_worked(order, member.name)
 }
@@ -181,6 +228,7 @@ pub spec fn sheets_missing(order: Order, member: Member) -> Int {
 // Nothing comes off a member's earnings but their advance and the price of their missing sheets.
 pub spec fn deducts_fairly(order: Order, member: Member, statement: Statement) -> Bool {
   statement.advance == member.advance
+    and statement.sheets.used == sheets_worked(order, member.name)
     and statement.sheets.charged == sheets_missing(order, member)
     and statement.sheet_charge.units == order.sheet_price.units * statement.sheets.charged
 }
@@ -204,4 +252,5 @@ pub spec fn cents_to_earn(stages: [Stage], lots: [Lot], name: Str) -> Int {
 pub spec fn states_work_ahead(stages: [Stage], lots: [Lot], statement: Statement) -> Bool {
   statement.to_finish == workload(lots, statement.name)
     and statement.to_earn.units == cents_to_earn(stages, lots, statement.name)
+    and statement.sheets.to_use == sheets_to_use(stages, lots, statement.name)
 }

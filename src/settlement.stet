@@ -31,6 +31,17 @@ pub fn resettle(order: Order) -> Settlement {
   }
 
   claim if succeeds {
+    every member in order.members {
+      rules.supplies_the_work(order.stages, result.lots, result.sheet_moves, member)
+    }
+  }
+
+  claim if succeeds {
+    every move in result.sheet_moves { rules.stays_in_the_cooperative(order.members, move) }
+  }
+
+  claim if succeeds { rules.uses_spare_sheets_first(result.sheet_moves) }
+  claim if succeeds {
     every at, member in order.members { rules.deducts_fairly(order, member, result.statements[at]) }
   }
 
