@@ -1,8 +1,9 @@
 // Finds the mistakes in an order that would make its settlement wrong.
 import unicode
 import ./orders { Batch, Order }
-import ./rules { names_differ, workers_are_members }
+import ./rules { is_member, names_differ, sheets_missing, workers_are_members }
 import ./sheets { sheets_used }
+import ./soundness { can_be_counted, has_problem, is_possible, is_sound, names_are_clear }
 
 // A batch or a member is identified by its position in the order's list, from 0.
 pub type Problem =
@@ -28,6 +29,8 @@ pub fn Problem.message(self) -> Text {
 }
 
 pub fn find_problem(order: Order) -> Problem? {
+  claim (result is none) == is_sound(order)
+  claim if result is some(problem) { has_problem(order, problem) }
   claim if result is none { names_differ(order.members) }
   claim if result is none {
     every batch in order.batches { workers_are_members(order.members, batch.done_by) }
@@ -43,20 +46,32 @@ pub fn find_problem(order: Order) -> Problem? {
     }
 
     invariant every other in order.members[..at] { names.has(other.name) }
+    invariant every seen in keys {
+      any i in 0..at { unicode.name_key(order.members[i].name) == seen }
+    }
+
+    invariant every i in 0..at { keys.has(unicode.name_key(order.members[i].name)) }
+    invariant names_are_clear(order.members[..at])
 
     key = unicode.name_key(member.name)
     if key.is_empty() { return :blank_name(at) }
     if not names.add(member.name) or not keys.add(key) { return :repeated_name(member.name) }
   }
 
+  prove names_are_clear(order.members)
+  prove every name: Text { names.has(name) == is_member(order.members, name) }
   for at, batch in order.batches {
+    invariant every i in 0..at { is_possible(order, order.batches[i]) }
+
     if find_stranger(batch, names) is some(name) { return :unknown_member(at, name) }
     if batch.done_by.size > order.stages.size { return :too_many_stages(at) }
   }
 
   if not totals_fit(order) { return :too_large }
 
-  for member in order.members {
+  for at, member in order.members {
+    invariant every i in 0..at { sheets_missing(order, order.members[i]) >= 0 }
+
     used = sheets_used(order, member.name)
     if member.sheets_held > member.sheets_issued - used {
       return :unissued_sheets(member.name, used, member.sheets_held, member.sheets_issued)
@@ -73,6 +88,8 @@ fn find_stranger(batch: Batch, members: Set<Text>) -> Text? {
 
 // No figure in a settlement is larger than these totals, so if they fit an Int, nothing overflows.
 fn totals_fit(order: Order) -> Bool {
+  claim result == can_be_counted(order)
+
   listed = Int.of(order.batches.sum(batch => i128(batch.count))) else return false
   sheets_each = Int.of(order.stages.sum(stage => i128(stage.sheets))) else return false
   cents_each = Int.of(order.stages.sum(stage => i128(stage.rate.units))) else return false

@@ -41,3 +41,15 @@ test "nobody can have used and held more sheets than they were issued" {
   expect find_problem(trunks(2, [member("Ann", 2, issued: 6, held: 3)], cut))
     == :unissued_sheets("Ann", 4, 3, 6)
 }
+
+test "each refusal says what's wrong" {
+  expect Problem.no_stages.message() == "the order has no stages"
+  expect Problem.blank_name(2).message() == "members[2] has no name"
+  expect Problem.repeated_name("Ann").message() == `two members are named "Ann"`
+  expect Problem.unknown_member(1, "Zed").message() == `batches[1] names "Zed", who isn't a member`
+  expect Problem.too_many_stages(3).message()
+    == "batches[3] has more stages done than the order has"
+  expect Problem.too_large.message() == "the order's totals are too large to count"
+  expect Problem.unissued_sheets("Ann", 4, 3, 6).message()
+    == `the sheets of "Ann" don't add up: 4 used and 3 held, but only 6 issued`
+}

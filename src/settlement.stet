@@ -7,6 +7,7 @@ import ./paid_once { order_is_paid_once }
 import ./problems { find_problem }
 import ./rules
 import ./sheets { SheetMove, plan_moves }
+import ./soundness { has_problem, is_sound }
 import ./statements { Statement, draw_up }
 
 pub data Settlement {
@@ -18,7 +19,8 @@ pub data Settlement {
 // Keeps the most advanced pieces, reassigns the unfinished ones, and settles each member's account.
 // Fails with a Problem if the order has a mistake in it.
 pub fn resettle(order: Order) -> Settlement {
-  claim fails == (find_problem(order) is not none)
+  claim succeeds == is_sound(order)
+  claim if fails problem { has_problem(order, problem) }
   claim if succeeds { rules.pays_whoever_did_the_work(order, result.statements) }
   claim if succeeds {
     result.statements.sum(statement => statement.earned.units) == rules.cents_in_all_pieces(order)
