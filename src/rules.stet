@@ -71,12 +71,14 @@ pub spec fn is_misplaced(lot: Lot) -> Bool {
   }
 }
 
+// A canceled piece that was never started doesn't exist.
+spec fn exists(lot: Lot) -> Bool { lot.fate is not :canceled or lot.done_by.size > 0 }
+
 // The unfinished pieces that a member had before the handovers, and any finished ones that were
-// canceled. A canceled piece that was never started doesn't exist, so it isn't counted.
+// canceled.
 pub spec fn pieces_on_bench(lots: [Lot], name: Str) -> Int {
   lots.sum(lot => {
-    exists = lot.fate is not :canceled or lot.done_by.size > 0
-    if lot.holder == name and exists and lot.fate is not :finished { lot.count } else { 0 }
+    if lot.holder == name and exists(lot) and lot.fate is not :finished { lot.count } else { 0 }
   })
 }
 
@@ -99,6 +101,28 @@ pub spec fn pieces_out(lots: [Lot], kind: Kind) -> Int {
   } else {
     0
   })
+}
+
+// Who should have a lot once the handovers are made, or none for the store.
+pub spec fn rightful_holder(lot: Lot) -> Text? {
+  if lot.fate is :assigned(worker) {
+    worker
+  } else if lot.fate is :finished {
+    lot.holder
+  } else {
+    none
+  }
+}
+
+// The number of pieces of a kind that exist once the handovers are made.
+pub spec fn pieces_after(lots: [Lot], kind: Kind) -> Int {
+  lots.sum(
+    lot => if exists(lot) and rightful_holder(lot) == kind.holder and lot.done_by == kind.done_by {
+      lot.count
+    } else {
+      0
+    }
+  )
 }
 
 // The only pieces that come out without having gone in are the unstarted ones of a larger quantity.
@@ -174,7 +198,7 @@ spec fn sheets_for(stages: [Stage], stage: Int) -> Int {
   if 0 <= stage < stages.size { stages[stage].sheets } else { 0 }
 }
 
-spec fn sheets_per_piece(stages: [Stage], done_by: [Text], name: Str) -> Int {
+pub spec fn sheets_per_piece(stages: [Stage], done_by: [Text], name: Str) -> Int {
   range_list(0, done_by.size)
     .sum(at => if done_by.get(at) == name { sheets_for(stages, at) } else { 0 })
 }
@@ -253,4 +277,9 @@ pub spec fn states_work_ahead(stages: [Stage], lots: [Lot], statement: Statement
   statement.to_finish == workload(lots, statement.name)
     and statement.to_earn.units == cents_to_earn(stages, lots, statement.name)
     and statement.sheets.to_use == sheets_to_use(stages, lots, statement.name)
+}
+
+pub spec fn carries_member_forward(was: Member, account: SheetAccount, now: Member) -> Bool {
+  now == Member { ..was, sheets_issued: now.sheets_issued, sheets_held: account.to_use }
+    and now.sheets_issued == account.used + account.to_use + account.charged
 }

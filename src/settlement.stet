@@ -120,6 +120,16 @@ pub fn Settlement.handovers(self) -> List<Lot> {
 // and they can be taken up again. `settled` has to be the settlement of `order`.
 pub fn revised_order(order: Order, settled: Settlement) -> Order {
   require settled.statements.size == order.members.size
+  claim result == Order { ..order, members: result.members, batches: result.batches }
+  claim every kind: rules.Kind {
+    rules.pieces_in(result.batches, kind) == rules.pieces_after(settled.lots, kind)
+  }
+
+  // Of a member's details, only the sheets change.
+  claim result.members.size == order.members.size
+  claim every at, member in order.members {
+    rules.carries_member_forward(member, settled.statements[at].sheets, result.members[at])
+  }
 
   var members = order.members
   for at, statement in settled.statements {
@@ -129,7 +139,11 @@ pub fn revised_order(order: Order, settled: Settlement) -> Order {
   }
 
   var batches = List<Batch>()
-  for lot in settled.lots {
+  for at, lot in settled.lots {
+    invariant every kind: rules.Kind {
+      rules.pieces_in(batches, kind) == rules.pieces_after(settled.lots[..at], kind)
+    }
+
     if lot.is_struck_off() { continue }
     batches.push(Batch { holder: lot.new_holder(), count: lot.count, done_by: lot.done_by })
   }

@@ -1,0 +1,104 @@
+// The proof that a settlement can be carried forward without paying for a stage, or charging for a
+// sheet, a second time.
+import ./lots { Lot }
+import ./orders { Batch, Order }
+import ./rules {
+  Kind, cents_earned, cents_per_piece, no_piece_is_lost, pieces_after, pieces_in, pieces_out,
+  rightful_holder, sheets_missing, sheets_per_piece, sheets_worked, sheets_to_use,
+}
+import ./settlement { resettle, revised_order }
+
+// The revised order credits each member with the same work and the same missing sheets. This holds
+// for any order, so it holds along a chain of changes, whatever work is done between them.
+pub proof fn accounts_carry_forward(order: Order) {
+  claim if resettle(order) returns settled {
+    revised = revised_order(order, settled)
+    every at, member in order.members {
+      cents_earned(revised, member.name) == cents_earned(order, member.name)
+        and sheets_missing(revised, revised.members[at]) == sheets_missing(order, member)
+        and revised.members[at].sheets_held
+          == sheets_to_use(order.stages, settled.lots, member.name)
+    }
+  }
+
+  if resettle(order) returns settled {
+    revised = revised_order(order, settled)
+    prove every member in order.members {
+      cents_earned(revised, member.name) == cents_earned(order, member.name)
+    } by {
+      work_is_kept(
+        order,
+        settled.lots,
+        revised.batches,
+        done_by => cents_per_piece(order.stages, done_by, member.name),
+      )
+    }
+
+    prove every member in order.members {
+      sheets_worked(revised, member.name) == sheets_worked(order, member.name)
+    } by {
+      work_is_kept(
+        order,
+        settled.lots,
+        revised.batches,
+        done_by => sheets_per_piece(order.stages, done_by, member.name),
+      )
+    }
+  }
+}
+
+// Adds up a value that depends on each piece's history.
+spec fn total(batches: [Batch], value: fn([Text]) -> Int) -> Int {
+  batches.sum(batch => batch.count * value(batch.done_by))
+}
+
+// Splitting batches into lots, handing those over and merging them again changes no such total.
+proof fn work_is_kept(order: Order, lots: [Lot], revised: [Batch], value: fn([Text]) -> Int) {
+  require no_piece_is_lost(order, lots), value([]) == 0
+  require every kind: Kind { pieces_in(revised, kind) == pieces_after(lots, kind) }
+  claim total(revised, value) == total(order.batches, value)
+
+  split = lots.map(lot => Batch { holder: lot.holder, count: lot.count, done_by: lot.done_by })
+  moved =
+    lots.map(lot => Batch { holder: rightful_holder(lot), count: lot.count, done_by: lot.done_by })
+  prove every kind: Kind { pieces_in(split, kind) == pieces_out(lots, kind) }
+  prove every kind: Kind {
+    if kind.done_by.size > 0 { pieces_in(moved, kind) == pieces_after(lots, kind) }
+  }
+
+  grouping_is_ignored(order.batches, split, value)
+  prove total(split, value) == total(moved, value)
+  grouping_is_ignored(moved, revised, value)
+}
+
+// Two lists with the same started pieces have the same total. The proof takes one kind of piece
+// out of both at a time.
+proof fn grouping_is_ignored(left: [Batch], right: [Batch], value: fn([Text]) -> Int) {
+  require value([]) == 0
+  require every kind: Kind {
+    if kind.done_by.size > 0 { pieces_in(left, kind) == pieces_in(right, kind) }
+  }
+
+  claim total(left, value) == total(right, value)
+  decreases left.size + right.size
+
+  if (left + right).first() is some(batch) {
+    kind = Kind { holder: batch.holder, done_by: batch.done_by }
+    take_out(left, kind, value)
+    take_out(right, kind, value)
+    grouping_is_ignored(other_kinds(left, kind), other_kinds(right, kind), value)
+  }
+}
+
+spec fn other_kinds(batches: [Batch], kind: Kind) -> [Batch] {
+  batches.filter(batch => batch.holder != kind.holder or batch.done_by != kind.done_by)
+}
+
+proof fn take_out(batches: [Batch], kind: Kind, value: fn([Text]) -> Int) {
+  claim total(batches, value)
+    == total(other_kinds(batches, kind), value) + pieces_in(batches, kind) * value(kind.done_by)
+  claim every other: Kind {
+    pieces_in(other_kinds(batches, kind), other)
+      == if other == kind { 0 } else { pieces_in(batches, other) }
+  }
+}
