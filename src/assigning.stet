@@ -2,8 +2,8 @@
 import ./lots { Lot, add_part }
 import ./orders { Count, Member, Order }
 import ./rules {
-  Kind, fates_are_honest, is_member, keeps_most_advanced, names_differ, pieces_in, pieces_kept,
-  pieces_out, waits_only_if_full, within_capacity, workload,
+  Kind, fates_are_honest, is_member, keeps_most_advanced, names_differ, none_is_empty, pieces_in,
+  pieces_kept, pieces_out, waits_only_if_full, within_capacity, workload,
 }
 
 // Leaves each member as many of their own unfinished pieces as they can finish, the most advanced
@@ -14,6 +14,7 @@ pub fn keep_own(order: Order) -> List<Lot> {
   claim fates_are_honest(order.stages.size, order.members, result)
   claim every kind: Kind { pieces_out(result, kind) == pieces_in(order.batches, kind) }
   claim every lot in result { lot.fate is not :canceled }
+  claim none_is_empty(result)
   claim pieces_kept(result) == order.batches.sum(batch => batch.count)
 
   var room: List<Count> = order.members.map(member => member.capacity)
@@ -56,6 +57,7 @@ pub fn hand_out(members: [Member], lots: [Lot]) -> List<Lot> {
   claim every kind: Kind { pieces_out(result, kind) == pieces_out(lots, kind) }
   claim pieces_kept(result) == pieces_kept(lots)
   claim if keeps_most_advanced(lots) { keeps_most_advanced(result) }
+  claim if none_is_empty(lots) { none_is_empty(result) }
 
   var room: List<Count> =
     members.map(member => member.capacity - lots.sum(lot => lot.count_for(member.name)))
@@ -93,6 +95,7 @@ fn find_takers(members: [Member], edit room: List<Count>, lot: Lot) -> List<Lot>
   claim room.size == members.size
   claim every kind: Kind { pieces_out(result, kind) == pieces_out([lot], kind) }
   claim pieces_kept(result) == lot.count
+  claim none_is_empty(result)
   claim every part in result { part.done_by == lot.done_by }
   claim every part in result {
     part.fate is :waiting or (part.fate is :assigned(worker) and is_member(members, worker))

@@ -139,6 +139,50 @@ test "settling twice moves nothing more, and changes nobody's pay" (sketch: Sket
   }
 }
 
+// What happens between one settlement and the next.
+data Interval { worker: Who, loses_a_sheet: Bool, quantity: Few, capacities: [Few; 3] }
+
+// Has a member do the next stage on each of their unfinished pieces, and returns those stages.
+fn do_next_stages(edit order: Order, who: Who) -> List<Stage> {
+  var done = List<Stage>()
+  for edit batch in order.batches {
+    if batch.holder == who.name and order.stages.get(batch.done_by.size) is some(stage) {
+      done.grow_by(batch.count, stage)
+      batch.done_by.push(who.name)
+    }
+  }
+
+  order.members[Int(who)].sheets_held -= done.sum(stage => stage.sheets)
+  done
+}
+
+test "along a chain of changes, only new work is paid and only new losses are charged" (
+  sketch: Sketch,
+  intervals: [Interval; 3],
+) {
+  var order = sketch.order()
+  var settled = resettle(order)
+  for interval in intervals {
+    order = Order { ..revised_order(order, settled), quantity: interval.quantity * 4 }
+    var balances = List<Shillings>()
+    for at, statement in settled.statements {
+      order.members[at].advance += statement.pay_due()
+      order.members[at].capacity = interval.capacities[at] * 2
+      balances.push(-statement.debt())
+    }
+
+    worker = Int(interval.worker)
+    balances[worker] += do_next_stages(edit order, interval.worker).sum(stage => stage.rate)
+    if interval.loses_a_sheet and order.members[worker].sheets_held > 0 {
+      order.members[worker].sheets_held -= 1
+      balances[worker] -= order.sheet_price
+    }
+
+    settled = resettle(order)
+    expect settled.statements.map(statement => statement.pay_due() - statement.debt()) == balances
+  }
+}
+
 test "any numbers are either settled or refused" (counts: [Count; 7], amounts: [Amount; 3]) {
   ann = Member {
     name: "Ann",

@@ -1,7 +1,7 @@
 // Decides which pieces to cancel when there are more than the buyer wants.
 import ./lots { Lot, add_part }
 import ./orders { Count }
-import ./rules { Kind, keeps_most_advanced, pieces_kept, pieces_out, workload }
+import ./rules { Kind, keeps_most_advanced, none_is_empty, pieces_kept, pieces_out, workload }
 
 // Decimals can be shared out by weight, and one with no places is shared in whole numbers.
 type Whole = Decimal(0)
@@ -19,6 +19,7 @@ pub fn cancel(lots: [Lot], excess: Count) -> List<Lot> {
   proved require every lot in lots { lot.fate is not :canceled }
   claim pieces_kept(result) == pieces_kept(lots) - excess
   claim keeps_most_advanced(result)
+  claim if none_is_empty(lots) { none_is_empty(result) }
   claim every kind: Kind { pieces_out(result, kind) == pieces_out(lots, kind) }
   claim every part in result {
     part.fate is :canceled

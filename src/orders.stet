@@ -50,6 +50,11 @@ pub fn Batch.credit(self, name: Str, stages: [Stage], value: pure fn(Stage) -> I
 pub fn merge(batches: [Batch]) -> List<Batch> {
   claim every kind: Kind { pieces_in(result, kind) == pieces_in(batches, kind) }
   claim result.sum(batch => batch.count) == batches.sum(batch => batch.count)
+  claim every batch in result {
+    any source in batches {
+      source.holder == batch.holder and source.done_by == batch.done_by
+    }
+  }
 
   var merged = List<Batch>()
   for batch in batches {

@@ -47,6 +47,10 @@ pub spec fn fates_are_honest(stage_count: Int, members: [Member], lots: [Lot]) -
   }
 }
 
+pub spec fn none_is_empty(lots: [Lot]) -> Bool {
+  every lot in lots { lot.count > 0 }
+}
+
 pub spec fn pieces_kept(lots: [Lot]) -> Int {
   lots.sum(lot => if lot.fate is :canceled { 0 } else { lot.count })
 }

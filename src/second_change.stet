@@ -1,12 +1,13 @@
 // The proof that a settlement can be carried forward without paying for a stage, or charging for a
 // sheet, a second time.
 import ./lots { Lot }
-import ./orders { Batch, Order }
+import ./orders { Batch, Member, Order }
 import ./rules {
-  Kind, cents_earned, cents_per_piece, no_piece_is_lost, pieces_after, pieces_in, pieces_out,
-  rightful_holder, sheets_missing, sheets_per_piece, sheets_worked, sheets_to_use,
+  Kind, cents_earned, cents_per_piece, is_member, no_piece_is_lost, pieces_after, pieces_in,
+  pieces_out, rightful_holder, sheets_missing, sheets_per_piece, sheets_worked, sheets_to_use,
 }
 import ./settlement { resettle, revised_order }
+import ./soundness { can_be_counted, is_possible, is_sound, names_are_clear }
 
 // The revised order credits each member with the same work and the same missing sheets. This holds
 // for any order, so it holds along a chain of changes, whatever work is done between them.
@@ -45,6 +46,73 @@ pub proof fn accounts_carry_forward(order: Order) {
       )
     }
   }
+}
+
+// The two orders differ at most in the quantity, the capacities and the advances.
+spec fn has_same_work(revised: Order, next: Order) -> Bool {
+  next == Order { ..revised, quantity: next.quantity, members: next.members }
+    and next.members.size == revised.members.size
+    and every at, was in revised.members {
+      now = next.members[at]
+      now == Member { ..was, capacity: now.capacity, advance: now.advance }
+    }
+}
+
+// Once the first list has been paid, a second change pays nobody again, and changes no debt.
+pub proof fn nothing_is_paid_or_charged_twice(order: Order, next: Order) {
+  claim if resettle(order) returns first
+      and resettle(next) returns second
+      and has_same_work(revised_order(order, first), next) {
+    every at, before in first.statements {
+      after = second.statements[at]
+      is_paid = next.members[at].advance.units == before.advance.units + before.pay_due().units
+      after.earned == before.earned
+        and after.sheet_charge == before.sheet_charge
+        and if is_paid { after.pay_due() == 0 and after.debt() == before.debt() } else { true }
+    }
+  }
+
+  accounts_carry_forward(order)
+}
+
+// The revised order can be settled in its turn, unless the sheets that the store supplied have
+// taken its totals past 64 bits.
+pub proof fn revised_order_is_sound(order: Order) {
+  claim if resettle(order) returns settled {
+    revised = revised_order(order, settled)
+    is_sound(revised) == can_be_counted(revised)
+  }
+
+  accounts_carry_forward(order)
+  if resettle(order) returns settled {
+    revised = revised_order(order, settled)
+    prove every lot in settled.lots {
+      any batch in order.batches { batch.holder == lot.holder and batch.done_by == lot.done_by }
+        or (lot.holder is none and lot.done_by.size == 0)
+    } by {
+      lot_was_entered(order, settled.lots, lot)
+    }
+
+    prove every batch in revised.batches { is_possible(order, batch) }
+    prove every at, member in order.members { revised.members[at].name == member.name }
+    prove every name: Text {
+      if is_member(order.members, name) { is_member(revised.members, name) }
+    }
+
+    prove every batch in revised.batches { is_possible(revised, batch) }
+    prove names_are_clear(revised.members)
+    prove every member in revised.members { sheets_missing(revised, member) >= 0 }
+  }
+}
+
+proof fn lot_was_entered(order: Order, lots: [Lot], lot: Lot) {
+  require no_piece_is_lost(order, lots), lots.has(lot), lot.count > 0
+  claim (any batch in order.batches { batch.holder == lot.holder and batch.done_by == lot.done_by })
+    or (lot.holder is none and lot.done_by.size == 0)
+
+  kind = Kind { holder: lot.holder, done_by: lot.done_by }
+  prove pieces_out(lots, kind) > 0
+  prove pieces_in(order.batches, kind) > 0 or (lot.holder is none and lot.done_by.size == 0)
 }
 
 // Adds up a value that depends on each piece's history.

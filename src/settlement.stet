@@ -56,6 +56,7 @@ pub fn resettle(order: Order) -> Settlement {
   }
 
   claim if succeeds { rules.no_piece_is_lost(order, result.lots) }
+  claim if succeeds { rules.none_is_empty(result.lots) }
   claim if succeeds { rules.pieces_kept(result.lots) == order.quantity }
   claim if succeeds { rules.keeps_most_advanced(result.lots) }
   claim if succeeds {
@@ -123,6 +124,12 @@ pub fn revised_order(order: Order, settled: Settlement) -> Order {
   claim result == Order { ..order, members: result.members, batches: result.batches }
   claim every kind: rules.Kind {
     rules.pieces_in(result.batches, kind) == rules.pieces_after(settled.lots, kind)
+  }
+
+  claim every batch in result.batches {
+    any lot in settled.lots {
+      batch.holder == rules.rightful_holder(lot) and batch.done_by == lot.done_by
+    }
   }
 
   // Of a member's details, only the sheets change.

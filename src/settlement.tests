@@ -66,3 +66,9 @@ test "canceled pieces are taken up again if the buyer wants them after all" {
   expect resettle(second).lots
     == [lot(none, 1, :assigned("Ann"), ["Ann"]), lot(none, 1, :assigned("Ann"))]
 }
+
+test "sheets from the store can make the revised order too large to count" {
+  first = Order { ..trunks(1, [member("Ann", 1)], []), sheet_price: 40_000_000_000_000_000 }
+  second = revised_order(first, resettle(first))
+  expect resettle(second) fails :too_large
+}
