@@ -3,66 +3,7 @@
 import ./orders { Amount, Batch, Count, Member, Order, Shillings, Stage }
 import ./report
 import ./settlement { resettle, revised_order }
-
-// Few values, so that ties and shortages are common.
-type Few = Int where 0 <= it <= 6
-type Who = ann | ben | cleo
-
-data StageSketch { cents: u16, sheets: Few }
-data MemberSketch { capacity: Few, advance: u16, held: Few, missing: Few }
-data BatchSketch { holder: Who?, count: Few, workers: [Who; 3], progress: Few }
-
-data Sketch {
-  quantity: Few,
-  price: u8,
-  stages: [StageSketch; 3],
-  members: [MemberSketch; 3],
-  batches: List<BatchSketch>,
-}
-
-fn Sketch.order(self) -> Order {
-  stages = @stages.map(stage => Stage {
-    name: "stage",
-    rate: Shillings.units(stage.cents),
-    sheets: stage.sheets,
-  })
-
-  batches = @batches.map(batch => Batch {
-    holder: batch.holder.map(who => "{who.name}"),
-    count: batch.count,
-    done_by: batch.workers[..batch.progress % 4].map(who => "{who.name}"),
-  })
-
-  members = Who.all.map(who => {
-    member = @members[Int(who)]
-    used = stages_done(stages, batches, who.name).sum(stage => stage.sheets)
-    Member {
-      name: who.name,
-      capacity: member.capacity * 3,
-      advance: Shillings(member.advance),
-      sheets_issued: used + member.held + member.missing,
-      sheets_held: member.held,
-    }
-  })
-
-  // This ranges from none of the pieces to a fifth more than there are.
-  quantity = batches.sum(batch => batch.count) * @quantity / 5
-  Order { quantity, sheet_price: Shillings(@price), stages, members, batches }
-}
-
-// Lists a stage once for each time that the member did it.
-fn stages_done(stages: [Stage], batches: [Batch], name: Str) -> List<Stage> {
-  var done = List<Stage>()
-  for batch in batches {
-    for _ in 0..batch.count {
-      for at, worker in batch.done_by {
-        if worker == name { done.push(stages[at]) }
-      }
-    }
-  }
-
-  done
-}
+import ./sketches { Few, Sketch, Who, stages_done }
 
 test "the pieces kept are the most advanced, and none is lost" (sketch: Sketch) {
   order = sketch.order()
