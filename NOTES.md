@@ -40,7 +40,8 @@
 - Spare sheets go to members who are short, in the order listed. The store takes back the rest, or
   supplies what's lacking. Its stock isn't tracked.
 - A debt stays with the member who ran it up, and doesn't move with the work.
-- An order is refused if it has no stages, a blank name, two names that differ only in case or
-  surrounding spaces, a batch with an unknown name or too many stages, a member who used and holds
-  more sheets than were issued, or totals that could overflow 64 bits.
+- An order is refused if it has no stages, a member with a blank name, two members whose names
+  differ only in case or surrounding spaces, a batch with an unknown name or too many stages, a
+  member who used and holds more sheets than were issued, or totals that could overflow 64 bits.
+- Stages may share a name. The list then adds their positions, as in "paint (stage 3)".
 - A batch has to spell a name exactly as the list of members does. An unknown JSON field is refused.

@@ -123,8 +123,12 @@ fn section(title: Str, labels: [Str], figures: [Str], rows: [List<Text>]) -> Tex
 
 fn place(holder: Text?) -> Text { holder else "(store)" }
 
+// Stages that share a name are numbered, or their pieces would share a row.
 fn last_stage(stages: [Stage], lot: Lot) -> Text {
-  if lot.progress() == 0 { "(unstarted)" } else { stages[lot.progress() - 1].name }
+  if lot.progress() == 0 { return "(unstarted)" }
+  name = stages[lot.progress() - 1].name
+  is_shared = stages.count(stage => stage.name.trim() == name.trim()) > 1
+  if is_shared { "{name.trim()} (stage {lot.progress()})" } else { name }
 }
 
 table status(fate: Fate) -> Str {

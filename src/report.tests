@@ -13,6 +13,16 @@ test "a member's canceled pieces at one stage make one row" {
   expect text.contains("Pieces\nAnn     (unstarted)       3\n\n")
 }
 
+test "pieces at two stages with the same name are told apart" {
+  batches = [batch("Ann", 3, ["Ann", "Ann"]), batch("Ann", 1, ["Ann"])]
+  var order = trunks(4, [member("Ann", 0, issued: 8), member("Ben", 4)], batches)
+  order.stages[0].name = "paint"
+  order.stages[1].name = each("paint", "paint ")
+  text = list_for(order)
+  expect text.lines().has("Ann   Ben  paint (stage 2)  to finish       3")
+  expect text.lines().has("Ann   Ben  paint (stage 1)  to finish       1")
+}
+
 test "empty sections are left out" {
   expect list_for(trunks(0, [], [])) == "0 pieces wanted: 0 finished, 0 assigned. 0 canceled.\n"
 }
