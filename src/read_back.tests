@@ -150,8 +150,8 @@ test "the printed summary, cancellations and handovers give each piece's fate" (
   list = handover_list(order, settled)
   summary = list.cut_text("\n\n").0.lines()
   expect summary[0]
-    == "{order.quantity.with_noun("piece")} wanted: {finished} finished, "
-      + "{assigned} assigned. {canceled.size} canceled."
+    == "{order.quantity.with_noun("piece")} wanted: {finished.with_commas()} finished, "
+      + "{assigned.with_commas()} assigned. {canceled.size.with_commas()} canceled."
   expect summary[1..].join("\n")
     == if waiting == 0 { "" } else { "SHORT: nobody has room for {waiting.with_noun("piece")}." }
 

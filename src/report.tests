@@ -23,6 +23,11 @@ test "pieces at two stages with the same name are told apart" {
   expect text.lines().has("Ann   Ben  paint (stage 1)  to finish       1")
 }
 
+test "the summary groups thousands" {
+  expect list_for(trunks(0, [], [batch(none, 1000)])).lines()[0]
+    == "0 pieces wanted: 0 finished, 0 assigned. 1,000 canceled."
+}
+
 test "empty sections are left out" {
   expect list_for(trunks(0, [], [])) == "0 pieces wanted: 0 finished, 0 assigned. 0 canceled.\n"
 }
