@@ -124,6 +124,38 @@ test "along a chain of changes, only new work is paid and only new losses are ch
   }
 }
 
+// The most that an order's totals can be multiplied by and still be counted.
+fn headroom(order: Order) -> Int {
+  pieces = max(order.batches.sum(batch => batch.count), order.quantity)
+  issued = order.members.sum(member => member.sheets_issued)
+  sheets = pieces * order.stages.sum(stage => stage.sheets) + issued
+  cents = pieces * order.stages.sum(stage => stage.rate.units)
+    + issued * order.sheet_price.units
+    + order.members.sum(member => member.advance.units)
+  room = order.members.sum(member => member.capacity)
+  Int.max_value() / max(max(sheets, cents), max(pieces, room + 1))
+}
+
+test "an order that's scaled up to the limit of 64 bits is still settled" (sketch: Sketch) {
+  small = sketch.order()
+  factor = headroom(small)
+  var large = copy small
+  large.quantity *= factor
+  for edit batch in large.batches { batch.count *= factor }
+  for edit member in large.members {
+    member.capacity *= factor
+    member.advance *= factor
+    member.sheets_issued *= factor
+    member.sheets_held *= factor
+  }
+
+  settled = resettle(large)
+  expect settled.statements.map(statement => statement.balance())
+    == resettle(small).statements.map(statement => statement.balance() * factor)
+  expect report.handover_list(large, settled).starts_with(large.quantity.with_commas())
+  expect revised_order(large, settled).quantity == large.quantity
+}
+
 test "any numbers are either settled or refused" (counts: [Count; 7], amounts: [Amount; 3]) {
   ann = Member {
     name: "Ann",

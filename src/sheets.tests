@@ -44,3 +44,19 @@ test "the store supplies only what no member can spare" {
     charged: 0,
   }
 }
+
+test "spare sheets are given and taken in the order that members are listed" {
+  members = [
+    member("Ann", 1),
+    member("Ben", 0, issued: 2, held: 2),
+    member("Cleo", 1),
+    member("Dan", 0, issued: 2, held: 2),
+  ]
+  lots = [lot(none, 1, :assigned("Cleo")), lot(none, 1, :assigned("Ann"))]
+  expect plan_moves(trunks(2, members, []), lots) == [
+    SheetMove { from: "Ben", to: "Ann", count: 2 },
+    SheetMove { from: "Dan", to: "Ann", count: 1 },
+    SheetMove { from: "Dan", to: "Cleo", count: 1 },
+    SheetMove { from: none, to: "Cleo", count: 2 },
+  ]
+}
