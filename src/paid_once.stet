@@ -33,6 +33,8 @@ proof fn piece_is_paid_once(stages: [Stage], members: [Member], done_by: [Text])
   claim members.sum(member => cents_per_piece(stages, done_by, member.name))
     == cents_in_piece(stages, done_by)
 
+  // The prover can do without this step, but it's the heart of the argument: one member has the
+  // worker's name, and everyone else gets nothing for the stage.
   prove every at in 0..done_by.size {
     members.sum(member => if done_by.get(at) == member.name { cents_for(stages, at) } else { 0 })
       == cents_for(stages, at)
@@ -49,8 +51,6 @@ proof fn piece_is_paid_once(stages: [Stage], members: [Member], done_by: [Text])
   )
 }
 
-// The prover can do without this step, but it's the heart of the argument: one member has the
-// worker's name, and everyone else gets nothing for the stage.
 proof fn stage_is_paid_once(members: [Member], worker: Str, cents: Int) {
   require names_differ(members), any member in members { member.name == worker }
   claim members.sum(member => if worker == member.name { cents } else { 0 }) == cents

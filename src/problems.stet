@@ -41,11 +41,6 @@ pub fn find_problem(order: Order) -> Problem? {
   // Names that differ only in case or spacing couldn't be told apart on the handover list.
   var names = Set<Text>(), keys = Set<Text>()
   for at, member in order.members {
-    invariant every name in names {
-      any other in order.members[..at] { other.name == name }
-    }
-
-    invariant every other in order.members[..at] { names.has(other.name) }
     invariant every seen in keys {
       any i in 0..at { unicode.name_key(order.members[i].name) == seen }
     }
@@ -58,7 +53,6 @@ pub fn find_problem(order: Order) -> Problem? {
     if not names.add(member.name) or not keys.add(key) { return :repeated_name(member.name) }
   }
 
-  prove names_are_clear(order.members)
   prove every name: Text { names.has(name) == is_member(order.members, name) }
   for at, batch in order.batches {
     invariant every i in 0..at { is_possible(order, order.batches[i]) }

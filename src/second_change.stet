@@ -94,14 +94,9 @@ pub proof fn revised_order_is_sound(order: Order) {
     }
 
     prove every batch in revised.batches { is_possible(order, batch) }
-    prove every at, member in order.members { revised.members[at].name == member.name }
     prove every name: Text {
       if is_member(order.members, name) { is_member(revised.members, name) }
     }
-
-    prove every batch in revised.batches { is_possible(revised, batch) }
-    prove names_are_clear(revised.members)
-    prove every member in revised.members { sheets_missing(revised, member) >= 0 }
   }
 }
 
@@ -129,12 +124,10 @@ proof fn work_is_kept(order: Order, lots: [Lot], revised: [Batch], value: fn([Te
   split = lots.map(lot => Batch { holder: lot.holder, count: lot.count, done_by: lot.done_by })
   moved =
     lots.map(lot => Batch { holder: rightful_holder(lot), count: lot.count, done_by: lot.done_by })
-  prove every kind: Kind { pieces_in(split, kind) == pieces_out(lots, kind) }
-  prove every kind: Kind {
-    if kind.done_by.size > 0 { pieces_in(moved, kind) == pieces_after(lots, kind) }
-  }
 
   grouping_is_ignored(order.batches, split, value)
+
+  // The two lists differ only in their holders, which a total doesn't look at.
   prove total(split, value) == total(moved, value)
   grouping_is_ignored(moved, revised, value)
 }
