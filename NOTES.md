@@ -12,6 +12,9 @@
   cooperative's store and the list says so. Members keep their own pieces first, so a half-made
   piece can wait while a member keeps an unstarted one.
 - **Are sheets ever counted in parts?** Here they're whole, and all have one price.
+- **How is a debt that's been collected entered?** Here it comes off `advance`, which can't go below
+  0. So a member who has paid back more than they were advanced, for missing sheets, still shows the
+  difference as debt on a later list.
 
 ## Rules that must always hold
 
@@ -21,6 +24,10 @@
 4. Unstarted pieces are canceled before started ones, and the most advanced pieces are kept.
 5. No piece is lost, and exactly as many are kept as the buyer wants.
 6. No piece waits while a member has room for it.
+7. Pay due or debt is what a member has earned, less their advance and their missing sheets.
+8. Each member ends with the sheets that their work needs, and no sheet leaves the cooperative.
+9. A later change credits no stage, and charges for no sheet, a second time.
+10. An order is refused only for a mistake that it really has.
 
 ## Other rules
 

@@ -69,23 +69,54 @@ with 2,000 members takes well under a second, and one with 30,000 about half a m
 
 ## What's proved
 
-These hold for every settlement that `resettle` returns. Their terms are in src/rules.stet.
+The proofs cover every call of `resettle`, `handovers` and `revised_order` that ends without a
+crash. They start from the `Order` and stop at the values returned, so they don't cover JSON or the
+printed list, and they believe what the secretary entered. Their terms are in src/rules.stet and
+src/soundness.stet.
 
+Pay:
 - A member has earned exactly the rates of the stages entered under their name. All the earnings
   add up to the worth of the completed stages, so none is counted twice or left out.
+- Pay due is those earnings less the advance and the price of missing sheets. If that's negative,
+  it's the debt instead. Nobody is both paid and billed, or paid beyond their earnings.
+- What a member is still to earn is the rest of the price of the pieces that they're assigned, and
+  the debt left is what that won't pay off.
+
+Sheets:
 - The sheets that a member was issued or receives equal those used, kept for their work,
-  transferred, returned and charged for, and agree with the list of sheets to move.
+  transferred, returned and charged for. Each of those agrees with the work or the sheets to move.
 - A member is charged for exactly the sheets that they neither used nor hold, at the stated price.
-- Nobody is assigned more pieces than their capacity, and only members are assigned any. A piece
-  waits only if every member is full, and counts as finished only if all its stages are done.
+- A member gives only what they can spare, receives only what they lack, and ends with exactly what
+  their assigned work needs.
+- Sheets move only among the members and the store, which supplies none while it takes any back.
+
+Pieces:
+- Nobody is assigned more pieces than their capacity, only members are assigned any, and each
+  statement gives the number assigned. A piece waits only if every member is full, and counts as
+  finished only if all its stages are done.
 - No canceled piece is further along than a kept one, and exactly the buyer's quantity is kept.
 - Every piece that was entered has one fate, and keeps its record of who did what.
+- The pieces to hand over are exactly those in the wrong hands. Handing them over leaves each member
+  with as many unfinished pieces as they're assigned.
+
+A later change (src/second_change.stet):
+- The revised order has every piece where the handovers put it, apart from canceled ones that were
+  never started. Each member has the same work to their name and the same missing sheets as before.
+- If the pay due is added to the advances and no more work is done, then whatever the new quantity
+  and capacities, nobody is due any pay and no debt changes.
+- The revised order is refused only if its totals have become too large for 64 bits.
+
+Refusals:
+- An order is refused if, and only if, it has one of the mistakes that NOTES.md lists, and the
+  `Problem` is one that it really has. Whether a name is blank, or the same as another, is left to
+  `unicode.name_key`.
 
 ## What's only tested, or checked at run time
 
-- Pay due and debt, and the pay and sheets for the work that's still to do.
-- Which of equally advanced pieces are canceled, who takes over a piece, who gets whose spare
-  sheets, and which pieces are listed as changing hands.
-- Which orders are refused, and that all others are settled without a crash. Overflow and negative
-  counts are also checked at run time.
-- The revised order, the reading of JSON, the printed list and the command.
+- That every call ends, and without a crash. Generated orders are tried up to the limit of 64 bits.
+  Overflow, negative counts and indexes are checked at run time.
+- Which of equally advanced pieces are canceled, that members keep their own pieces first, who takes
+  over a piece, and who gets whose spare sheets.
+- The pay along a chain of changes, with work done and sheets lost between them.
+- The printed list. For generated orders, a test reads back every figure and follows the handovers.
+- Reading and writing JSON, the wording of refusals, and the command.

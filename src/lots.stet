@@ -1,5 +1,6 @@
 // A settlement splits each batch into lots, whose pieces share a fate.
 import ./orders { Count, Stage }
+import ./rules { rightful_holder }
 
 pub type Fate =
   | finished        // They count toward the order, and stay where they are until they're delivered.
@@ -17,6 +18,8 @@ pub fn Lot.is_struck_off(self) -> Bool { @fate is :canceled and @progress() == 0
 
 // Who has the pieces after the settlement, or none for the store.
 pub fn Lot.new_holder(self) -> Text? {
+  claim result == rightful_holder(self)
+
   match @fate {
     :finished => @holder
     :assigned(worker) => worker

@@ -4,10 +4,10 @@ import ./lots { Lot }
 import ./orders { Batch, Member, Order }
 import ./rules {
   Kind, cents_earned, cents_per_piece, is_member, no_piece_is_lost, pieces_after, pieces_in,
-  pieces_out, rightful_holder, sheets_missing, sheets_per_piece, sheets_worked, sheets_to_use,
+  pieces_out, rightful_holder, sheets_missing, sheets_per_piece, sheets_to_use, sheets_worked,
 }
 import ./settlement { resettle, revised_order }
-import ./soundness { can_be_counted, is_possible, is_sound, names_are_clear }
+import ./soundness { can_be_counted, is_possible, is_sound }
 
 // The revised order credits each member with the same work and the same missing sheets. This holds
 // for any order, so it holds along a chain of changes, whatever work is done between them.
