@@ -3,9 +3,7 @@ import cli
 import io
 import json
 import system
-import ./orders { Order }
-import ./report { handover_list }
-import ./settlement { resettle, revised_order }
+import resettle { Order, handover_list, resettle, revised_order }
 
 // Resettles a shared order, and prints the handover list.
 data Options {
