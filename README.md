@@ -6,9 +6,9 @@ work, moves sheet metal to where it's needed, and works out each member's earnin
 
 ## The command
 
-    stet build
-    tmp/main examples/trunks.json              # prints the handover list
-    tmp/main --revised examples/trunks.json    # prints the order as it stands after the handovers
+    stet build src/resettle/main.stet -o tmp/resettle
+    tmp/resettle examples/trunks.json              # prints the handover list
+    tmp/resettle --revised examples/trunks.json    # prints the order as it stands after the handovers
 
 In [the example](examples/trunks.json), a school cuts 40 trunks to 30 and Otieno drops out. This is
 part of [its handover list](examples/trunks.txt):
@@ -50,19 +50,20 @@ to `advance`**, or it will show as due again.
 
 ## The library
 
+In your own Stet project, run `stet add DIR coop/resettle`, where DIR is this folder. Then:
+
     import json
-    import ./orders { Order }
-    import ./settlement { resettle }
+    import coop/resettle { Order, resettle }
 
     pub fn debtors(order_json: Str) -> List<Text> {
       settled = resettle(json.decode_strict<Order>(order_json))
       settled.statements.filter(member => member.debt() > 0).map(member => member.name)
     }
 
-`resettle`, in src/settlement.stet, takes an `Order` and returns a `Settlement`: the fate of each
-lot of pieces, the sheets to move, and a statement for each member. It fails with a `Problem` if the
-order doesn't add up. `revised_order` carries a settlement forward, and `handover_list`, in
-src/report.stet, writes it as text. None of them does any input or output.
+`resettle` takes an `Order` and returns a `Settlement`: the fate of each lot of pieces, the sheets
+to move, and a statement for each member. It fails with a `Problem` if the order doesn't add up.
+`revised_order` carries a settlement forward, and `handover_list` writes it as text. None of them
+does any input or output. [resettle.stet](resettle.stet) lists all that you can import.
 
 Time grows with the square of the members and batches, and not with the number of pieces. An order
 with 2,000 members takes well under a second, and one with 30,000 about half a minute.

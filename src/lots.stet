@@ -14,7 +14,7 @@ pub data Lot { holder: Text?, count: Count, done_by: List<Text>, fate: Fate }
 pub fn Lot.progress(self) -> Int { @done_by.size }
 
 // A canceled piece that was never started doesn't exist, so there's nothing to store.
-pub fn Lot.is_struck_off(self) -> Bool { @fate is :canceled and @progress() == 0 }
+internal fn Lot.is_struck_off(self) -> Bool { @fate is :canceled and @progress() == 0 }
 
 // Who has the pieces after the settlement, or none for the store.
 pub fn Lot.new_holder(self) -> Text? {
@@ -27,15 +27,15 @@ pub fn Lot.new_holder(self) -> Text? {
   }
 }
 
-pub fn Lot.changes_hands(self) -> Bool { not @is_struck_off() and @new_holder() != @holder }
+internal fn Lot.changes_hands(self) -> Bool { not @is_struck_off() and @new_holder() != @holder }
 
 // How many of these pieces a member has to finish.
-pub fn Lot.count_for(self, name: Str) -> Count {
+internal fn Lot.count_for(self, name: Str) -> Count {
   if @fate is :assigned(worker) and worker == name { @count } else { 0 }
 }
 
 // Adds up a stage's `value` for each time that a member still has to do it on one of these pieces.
-pub fn Lot.work_left(self, name: Str, stages: [Stage], value: pure fn(Stage) -> Int) -> Int {
+internal fn Lot.work_left(self, name: Str, stages: [Stage], value: pure fn(Stage) -> Int) -> Int {
   @count_for(name) * stages[@progress()..].sum(value)
 }
 

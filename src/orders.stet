@@ -37,7 +37,7 @@ pub data Batch {
 }
 
 // Adds up a stage's `value` for each time that a member has done it on one of these pieces.
-pub fn Batch.credit(self, name: Str, stages: [Stage], value: pure fn(Stage) -> Int) -> Int {
+internal fn Batch.credit(self, name: Str, stages: [Stage], value: pure fn(Stage) -> Int) -> Int {
   var per_piece = 0
   for at, worker in @done_by {
     if worker == name { per_piece += value(stages[at]) }

@@ -1,4 +1,4 @@
-// The library's entry point.
+// Puts a settlement together, and claims the rules that it keeps.
 import ./assigning { hand_out, keep_own }
 import ./canceling { cancel }
 import ./lots { Lot }

@@ -3,6 +3,9 @@
 # million unstarted ones. Every second member drops out, and the buyer cancels a quarter.
 set -eu
 members=${MEMBERS:-2000}
+scratch=$(mktemp -d)
+trap 'rm -rf "$scratch"' EXIT
+cd "$scratch"
 
 awk -v n="$members" 'BEGIN {
   printf "{\"quantity\": %d00000, \"sheet_price\": 650, \"stages\": [", n * 15

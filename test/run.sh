@@ -1,6 +1,9 @@
 #!/bin/sh
 # Runs the built program, $PROGRAM, and checks each of its exit codes.
 set -eu
+scratch=$(mktemp -d)
+trap 'rm -rf "$scratch"' EXIT
+cd "$scratch"
 
 # Runs the program with its errors in the file err, and checks its exit code.
 expect_exit() {

@@ -1,8 +1,8 @@
 // These tests run the real main on a simulated machine.
 import server/scenarios { CommandResult, run_command }
 
-const example: Str = embed "../examples/trunks.json"
-const example_list: Str = embed "../examples/trunks.txt"
+const example: Str = embed "../../examples/trunks.json"
+const example_list: Str = embed "../../examples/trunks.txt"
 
 fn with_tool(scene: fn()) {
   scenarios.run(main, autostart: false, files: [("trunks.json", example)], scene)

@@ -2,8 +2,8 @@
 import cli
 import io
 import json
-import system
 import resettle { Order, handover_list, resettle, revised_order }
+import system
 
 // Resettles a shared order, and prints the handover list.
 data Options {
