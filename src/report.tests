@@ -23,6 +23,14 @@ test "pieces at two stages with the same name are told apart" {
   expect text.lines().has("Ann   Ben  paint (stage 1)  to finish       1")
 }
 
+test "a stage's name can't pass for another label" {
+  name = each("(unstarted)", "weld\u{a0}", "weld\u{200e}")
+  batches = [batch("Ann", 2, ["Ann"]), batch("Ann", 1)]
+  var order = trunks(3, [member("Ann", 0, issued: 4), member("Ben", 3)], batches)
+  order.stages[0].name = name
+  expect list_for(order).contains("(stage 1)  to finish       2\n")
+}
+
 test "the summary groups thousands" {
   expect list_for(trunks(0, [], [batch(none, 1000)])).lines()[0]
     == "0 pieces wanted: 0 finished, 0 assigned. 1,000 canceled."
