@@ -50,5 +50,6 @@
 - An order is refused if it has no stages, a member with a blank name, two members whose names
   differ only in case or surrounding spaces, a batch with an unknown name or too many stages, a
   member who used and holds more sheets than were issued, or totals that could overflow 64 bits.
-- Stages may share a name. The list then adds their positions, as in "paint (stage 3)".
+- Stages may have any names. If two look alike, or one is blank or looks like "(unstarted)", the
+  list adds every stage's position, as in "paint (stage 3)".
 - A batch has to spell a name exactly as the list of members does. An unknown JSON field is refused.

@@ -1,5 +1,6 @@
 // Writes a settlement as a handover list for the secretary to print.
 import unicode { Align, format_table }
+import ./names { label_key }
 import ./lots { Fate, Lot }
 import ./orders { Order, Stage }
 import ./settlement { Settlement }
@@ -8,9 +9,10 @@ import ./statements { Statement }
 
 // `settled` has to be the settlement of `order`.
 pub fn handover_list(order: Order, settled: Settlement) -> Text {
+  last_stages = stage_labels(order.stages)
   summary(order, settled.lots)
-    + canceled_pieces(order.stages, settled.lots)
-    + piece_handovers(order.stages, settled.handovers())
+    + canceled_pieces(last_stages, settled.lots)
+    + piece_handovers(last_stages, settled.handovers())
     + sheet_handovers(settled.sheet_moves)
     + sheet_accounts(settled.statements)
     + pay_today(settled.statements)
@@ -35,15 +37,15 @@ fn count_pieces(lots: [Lot], is_counted: fn(Fate) -> Bool) -> Int {
   lots.sum(lot => if is_counted(lot.fate) { lot.count } else { 0 })
 }
 
-fn canceled_pieces(stages: [Stage], lots: [Lot]) -> Text {
+fn canceled_pieces(last_stages: [Text], lots: [Lot]) -> Text {
   canceled = lots.filter(lot => lot.fate is :canceled)
-  rows = piece_rows(canceled, lot => [place(lot.holder), last_stage(stages, lot)])
+  rows = piece_rows(canceled, lot => [place(lot.holder), last_stages[lot.progress()]])
   section("Canceled pieces", ["Holder", "Last stage"], ["Pieces"], rows)
 }
 
-fn piece_handovers(stages: [Stage], handovers: [Lot]) -> Text {
+fn piece_handovers(last_stages: [Text], handovers: [Lot]) -> Text {
   rows = piece_rows(handovers, lot => {
-    [place(lot.holder), place(lot.new_holder()), last_stage(stages, lot), status(lot.fate)]
+    [place(lot.holder), place(lot.new_holder()), last_stages[lot.progress()], status(lot.fate)]
   })
 
   section("Pieces to hand over", ["From", "To", "Last stage", "Status"], ["Pieces"], rows)
@@ -123,12 +125,18 @@ fn section(title: Str, labels: [Str], figures: [Str], rows: [List<Text>]) -> Tex
 
 fn place(holder: Text?) -> Text { holder else "(store)" }
 
-// Stages that share a name are numbered, or their pieces would share a row.
-fn last_stage(stages: [Stage], lot: Lot) -> Text {
-  if lot.progress() == 0 { return "(unstarted)" }
-  name = stages[lot.progress() - 1].name
-  is_shared = stages.count(stage => stage.name.trim() == name.trim()) > 1
-  if is_shared { "{name.trim()} (stage {lot.progress()})" } else { name }
+// A piece's last stage, for each number of completed stages. If any two labels could be confused,
+// or one is blank, the stages are numbered.
+fn stage_labels(stages: [Stage]) -> List<Text> {
+  var labels: List<Text> = ["(unstarted)"] + stages.map(stage => "{unicode.trim(stage.name)}")
+  keys = Set.of(labels.map(label => label_key(label)))
+  if keys.size < labels.size or keys.has("") {
+    for position in 1..labels.size {
+      labels[position] = "{labels[position]} (stage {position})".trim()
+    }
+  }
+
+  labels
 }
 
 table status(fate: Fate) -> Str {
