@@ -16,6 +16,11 @@ test "members need names that can be told apart" {
   expect find_problem(trunks(1, [member("Ann", 1), member(twin, 1)], [])) == :repeated_name(twin)
 }
 
+test "a member can't pass for the store, another member or nobody" {
+  name = each("(store)", "Ann\u{200e}", "\u{200b}")
+  expect find_problem(trunks(1, [member("Ann", 1), member(name, 1)], [])) is not none
+}
+
 test "only members hold pieces and do stages" {
   odd = each(batch("Zed", 1), batch("Ann", 1, ["Ann", "Zed"]))
   order = trunks(1, [member("Ann", 1, issued: 2)], [batch("Ann", 1), odd])
