@@ -15,6 +15,7 @@ table Scrap      | typed: Str {
   direction_mark | "\u{200e}"
   tab            | "\t"
   bell           | "\u{7}"
+  store          | "(store)"
   unstarted      | "(unstarted)"
   position       | " (stage 2)"
 }
@@ -46,4 +47,17 @@ test "whatever the stages are called, each has its own label" (names: [[Scrap; 2
 
   rows = canceled_rows(order)
   expect rows.size == 4 and not rows.has("Ann 1")
+}
+
+test "members are refused just when a reader could confuse them" (scraps: [[Scrap; 3]; 2]) {
+  names = scraps.map(name => spell(name))
+  batches = names.map(name => batch(name, 1)) + [batch(none, 1)]
+  order = trunks(0, names.map(name => member(name, 0)), batches)
+
+  places = Set.of((names + ["(store)"]).map(name => as_read(name)))
+  if places.size == 3 and not places.has("") {
+    expect canceled_rows(order).size == 3
+  } else {
+    expect resettle(order) fails _
+  }
 }
