@@ -47,9 +47,11 @@
 - Spare sheets go to members who are short, in the order listed. The store takes back the rest, or
   supplies what's lacking. Its stock isn't tracked.
 - A debt stays with the member who ran it up, and doesn't move with the work.
-- An order is refused if it has no stages, a member with a blank name, two members whose names
-  differ only in case or surrounding spaces, a batch with an unknown name or too many stages, a
-  member who used and holds more sheets than were issued, or totals that could overflow 64 bits.
+- An order is refused if it has no stages, a member whose name is blank or "(store)", two members
+  with the same name, a batch with an unknown name or too many stages, a member who used and holds
+  more sheets than were issued, or totals that could overflow 64 bits.
+- Members' names count as the same if they differ only in case, in the kind or number of spaces, in
+  how an accent was typed, or in invisible or control characters.
 - Stages may have any names. If two look alike, or one is blank or looks like "(unstarted)", the
   list adds every stage's position, as in "paint (stage 3)".
 - A batch has to spell a name exactly as the list of members does. An unknown JSON field is refused.

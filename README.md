@@ -109,8 +109,7 @@ A later change (src/second_change.stet):
 
 Refusals:
 - An order is refused if, and only if, it has one of the mistakes that NOTES.md lists, and the
-  `Problem` is one that it really has. Whether a name is blank, or the same as another, is left to
-  `unicode.name_key`.
+  `Problem` is one that it really has. Which names look blank, or like another, is only tested.
 
 ## What's only tested, or checked at run time
 

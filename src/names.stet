@@ -1,6 +1,8 @@
 // Compares names as a reader of the handover list would.
 import unicode
 
+pub const store_label = "(store)"
+
 // Two names with the same key could be taken for each other, and one with an empty key looks blank.
 // It ignores case, spacing, how an accent was typed, and hidden characters.
 pub fn label_key(name: Str) -> Text {

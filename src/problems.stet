@@ -1,5 +1,5 @@
 // Finds the mistakes in an order that would make its settlement wrong.
-import unicode
+import ./names { label_key, store_label }
 import ./orders { Batch, Order }
 import ./rules { is_member, names_differ, sheets_missing, workers_are_members }
 import ./sheets { sheets_used }
@@ -9,6 +9,7 @@ import ./soundness { can_be_counted, has_problem, is_possible, is_sound, names_a
 pub type Problem =
   | no_stages
   | blank_name(member: Int)
+  | reserved_name(member: Int)
   | repeated_name(name: Text)
   | unknown_member(batch: Int, name: Text)
   | too_many_stages(batch: Int)
@@ -19,6 +20,8 @@ pub fn Problem.message(self) -> Text {
   match self {
     :no_stages => "the order has no stages"
     :blank_name(member) => "members[{member}] has no name"
+    :reserved_name(member) =>
+      "members[{member}] can't be named {store_label}. The store's batches have no holder"
     :repeated_name(name) => "two members are named \"{name}\""
     :unknown_member(batch, name) => "batches[{batch}] names \"{name}\", who isn't a member"
     :too_many_stages(batch) => "batches[{batch}] has more stages done than the order has"
@@ -38,18 +41,19 @@ pub fn find_problem(order: Order) -> Problem? {
 
   if order.stages.is_empty() { return :no_stages }
 
-  // Names that differ only in case or spacing couldn't be told apart on the handover list.
+  // A reader of the handover list has to tell each member from the others, and from the store.
   var names = Set<Text>(), keys = Set<Text>()
   for at, member in order.members {
     invariant every seen in keys {
-      any i in 0..at { unicode.name_key(order.members[i].name) == seen }
+      any i in 0..at { label_key(order.members[i].name) == seen }
     }
 
-    invariant every i in 0..at { keys.has(unicode.name_key(order.members[i].name)) }
+    invariant every i in 0..at { keys.has(label_key(order.members[i].name)) }
     invariant names_are_clear(order.members[..at])
 
-    key = unicode.name_key(member.name)
+    key = label_key(member.name)
     if key.is_empty() { return :blank_name(at) }
+    if key == label_key(store_label) { return :reserved_name(at) }
     if not names.add(member.name) or not keys.add(key) { return :repeated_name(member.name) }
   }
 

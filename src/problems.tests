@@ -17,8 +17,10 @@ test "members need names that can be told apart" {
 }
 
 test "a member can't pass for the store, another member or nobody" {
-  name = each("(store)", "Ann\u{200e}", "\u{200b}")
-  expect find_problem(trunks(1, [member("Ann", 1), member(name, 1)], [])) is not none
+  expect find_problem(trunks(1, [member(each("(store)", " (Store)"), 1)], [])) == :reserved_name(0)
+  expect find_problem(trunks(1, [member("\u{200b}", 1)], [])) == :blank_name(0)
+  twin = "Ann\u{200e}"
+  expect find_problem(trunks(1, [member("Ann", 1), member(twin, 1)], [])) == :repeated_name(twin)
 }
 
 test "only members hold pieces and do stages" {
@@ -50,6 +52,8 @@ test "nobody can have used and held more sheets than they were issued" {
 test "each refusal says what's wrong" {
   expect Problem.no_stages.message() == "the order has no stages"
   expect Problem.blank_name(2).message() == "members[2] has no name"
+  expect Problem.reserved_name(2).message()
+    == "members[2] can't be named (store). The store's batches have no holder"
   expect Problem.repeated_name("Ann").message() == `two members are named "Ann"`
   expect Problem.unknown_member(1, "Zed").message() == `batches[1] names "Zed", who isn't a member`
   expect Problem.too_many_stages(3).message()

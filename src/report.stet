@@ -1,6 +1,6 @@
 // Writes a settlement as a handover list for the secretary to print.
 import unicode { Align, format_table }
-import ./names { label_key }
+import ./names { label_key, store_label }
 import ./lots { Fate, Lot }
 import ./orders { Order, Stage }
 import ./settlement { Settlement }
@@ -123,7 +123,7 @@ fn section(title: Str, labels: [Str], figures: [Str], rows: [List<Text>]) -> Tex
   "\n{title}\n{format_table([headings] + rows, alignments)}"
 }
 
-fn place(holder: Text?) -> Text { holder else "(store)" }
+fn place(holder: Text?) -> Text { holder else store_label }
 
 // A piece's last stage, for each number of completed stages. If any two labels could be confused,
 // or one is blank, the stages are numbered.

@@ -1,6 +1,6 @@
 // The terms in which the claims say which orders are refused. They call none of the code that
-// checks an order, but they share `unicode.name_key` with it.
-import unicode
+// checks an order, but they share `label_key` with it.
+import ./names { label_key, store_label }
 import ./orders { Batch, Member, Order }
 import ./problems { Problem }
 import ./rules { is_member, is_member_or_store, sheets_missing, sheets_worked, workers_are_members }
@@ -15,9 +15,10 @@ pub spec fn is_sound(order: Order) -> Bool {
 
 pub spec fn names_are_clear(members: [Member]) -> Bool {
   every i in 0..members.size {
-    unicode.name_key(members[i].name).size > 0 and every j in 0..i {
-      unicode.name_key(members[i].name) != unicode.name_key(members[j].name)
-    }
+    key = label_key(members[i].name)
+    key.size > 0
+      and key != label_key(store_label)
+      and every j in 0..i { key != label_key(members[j].name) }
   }
 }
 
@@ -47,11 +48,12 @@ pub spec fn has_problem(order: Order, problem: Problem) -> Bool {
   members = order.members
   match problem {
     :no_stages => order.stages.size == 0
-    :blank_name(at) => 0 <= at < members.size and unicode.name_key(members[at].name).size == 0
+    :blank_name(at) => 0 <= at < members.size and label_key(members[at].name).size == 0
+    :reserved_name(at) =>
+      0 <= at < members.size and label_key(members[at].name) == label_key(store_label)
     :repeated_name(name) => any i in 0..members.size {
-      members[i].name == name and any j in 0..i {
-        unicode.name_key(members[j].name) == unicode.name_key(members[i].name)
-      }
+      members[i].name == name
+        and any j in 0..i { label_key(members[j].name) == label_key(members[i].name) }
     }
     :unknown_member(at, name) => order.batches.get(at) is some(batch)
       and (batch.holder == name or batch.done_by.has(name))
