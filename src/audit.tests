@@ -35,6 +35,22 @@ test "capacity is never exceeded, and is full before a piece waits or is taken a
   }
 }
 
+test "spare room goes to the most advanced pieces, and a cut falls on the store first" (
+  sketch: Sketch,
+) {
+  lots = resettle(sketch.order()).lots
+  for lot in lots {
+    if lot.fate is :assigned(worker) and lot.holder != worker {
+      expect not lots.any(other => other.fate is :waiting and other.done_by.size > lot.done_by.size)
+    }
+
+    if lot.fate is :canceled and lot.holder is not none {
+      stored = lots.filter(other => other.holder is none and other.done_by.size == lot.done_by.size)
+      expect stored.all(other => other.fate is :canceled)
+    }
+  }
+}
+
 test "pay and sheets match a tally of each stage" (sketch: Sketch) {
   order = sketch.order()
   settled = resettle(order)
