@@ -12,9 +12,9 @@
   cooperative's store and the list says so. Members keep their own pieces first, so a half-made
   piece can wait while a member keeps an unstarted one.
 - **Are sheets ever counted in parts?** Here they're whole, and all have one price.
-- **How is a debt that's been collected entered?** Here it comes off `advance`, which can't go below
-  0. So a member who has paid back more than they were advanced, for missing sheets, still shows the
-  difference as debt on a later list.
+- **Should a collected debt have a field of its own?** Here it comes off `advance`, which can't go
+  below 0. A larger repayment takes the extra step in README.md, after which the list no longer
+  shows the sheets that were paid for. A `repaid` field would keep that record.
 
 ## Rules that must always hold
 

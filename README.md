@@ -38,8 +38,8 @@ list then has a line that begins with `SHORT`.
 | `stages` | In working order, each with a `name`, a `rate` per piece and any `sheets` that it uses |
 | `members` | Each with a `name` and the next four fields |
 | `capacity` | The unfinished pieces that they can still finish, **including those they hold**. Enter 0 for a member who drops out |
-| `advance` | All the cash that they've had for this order |
-| `sheets_issued`, `sheets_held` | The sheets that they were given, and the unused ones that they still have |
+| `advance` | All the cash that they've had for this order, less any that they've paid back |
+| `sheets_issued`, `sheets_held` | The sheets that they were given, less any returned or passed on, and the unused ones that they still have |
 | `batches` | All the pieces, in groups, each with a `count` and the next two fields |
 | `holder` | Who has them. Leave it out for the cooperative's store |
 | `done_by` | Who did each completed stage, from the first. It's `[]` for unstarted pieces |
@@ -47,6 +47,10 @@ list then has a line that begins with `SHORT`.
 For a later change, start from the `--revised` order, and bring its progress, capacities, sheets and
 advances up to date. Earnings always cover the whole order, so **add any pay that you've handed out
 to `advance`**, or it will show as due again.
+
+Likewise, **take any debt that you've collected off `advance`**, or it will be billed again. If that
+would go below 0, first count their missing sheets as cash: add the list's "Sheet charge" to
+`advance`, and take its "Charged" sheets off `sheets_issued`.
 
 ## The library
 

@@ -140,6 +140,31 @@ test "along a chain of changes, only new work is paid and only new losses are ch
   }
 }
 
+test "a debt that's collected, and entered as README.md says, isn't billed again" (
+  sketch: Sketch,
+  unpaid: u8,
+) {
+  order = sketch.order()
+  first = resettle(order)
+  var next = revised_order(order, first)
+  debts_left = first.statements.map(statement => min(statement.debt(), Shillings(unpaid)))
+  for at, statement in first.statements {
+    collected = statement.debt() - debts_left[at]
+    edit member = next.members[at]
+    if collected > member.advance {
+      member.advance += statement.sheet_charge
+      member.sheets_issued -= statement.sheets.charged
+    }
+
+    member.advance -= collected
+  }
+
+  for at, statement in resettle(next).statements {
+    expect statement.debt() == debts_left[at]
+    expect statement.pay_due() == first.statements[at].pay_due()
+  }
+}
+
 // The most that an order's totals can be multiplied by and still be counted.
 fn headroom(order: Order) -> Int {
   pieces = max(order.batches.sum(batch => batch.count), order.quantity)

@@ -24,9 +24,9 @@ pub data Member {
   // The unfinished pieces that they can still finish, including any that they hold.
   // It's 0 for a member who drops out.
   capacity: Count,
-  advance: Amount,  // All the cash that they've had for this order.
-  sheets_issued: Count,
-  sheets_held: Count,  // The unused sheets that they still have.
+  advance: Amount,       // All the cash that they've had for this order, less any paid back.
+  sheets_issued: Count,  // The sheets that they were given, less any returned or passed on.
+  sheets_held: Count,    // The unused sheets that they still have.
 }
 
 // Pieces that are in the same hands and have the same history.
