@@ -2,15 +2,17 @@
 
 ## Open questions for the owner
 
-- **Does a member's capacity include the pieces that they already hold?** Here it does: it's the
-  number of unfinished pieces that they can still finish, at whatever stage. So one number covers a
-  member who drops out (0), one who can finish only some, and one who can take more. If it were
-  meant as "extra pieces", the secretary has to add the pieces in hand.
+- **Does the spec's "spare capacity" include the pieces that a member already holds?** Here it does:
+  it's the number of unfinished pieces that they can still finish, at whatever stage. So one number
+  covers a member who drops out (0), one who can finish only some, and one who can take more. But a
+  secretary who enters 1 to mean "one extra" has all but one of that member's pieces taken away.
+  Counting only extra pieces would need a second field, for how many of their own they can finish.
 - **Who pays for work on a piece that's canceled?** Here the cooperative does. The member keeps the
   pay for each completed stage, and isn't charged for the sheets that went into it.
 - **What if the members can't finish the order between them?** Here the rest waits in the
   cooperative's store and the list says so. Members keep their own pieces first, so a half-made
-  piece can wait while a member keeps an unstarted one.
+  piece can wait while a member keeps an unstarted one, and draws new sheets for it. Swapping the
+  two would save sheets, but cut that member's earnings.
 - **Are sheets ever counted in parts?** Here they're whole, and all have one price.
 - **Should a collected debt have a field of its own?** Here it comes off `advance`, which can't go
   below 0. A larger repayment takes the extra step in README.md, after which the list no longer

@@ -123,4 +123,6 @@ Refusals:
   over a piece, and who gets whose spare sheets.
 - The pay along a chain of changes, with work done and sheets lost between them.
 - The printed list. For generated orders, a test reads back every figure and follows the handovers.
-- Reading and writing JSON, the wording of refusals, and the command.
+  Others try names that are easy to confuse. Letters of two alphabets that look alike aren't caught.
+- Reading and writing JSON, the wording of refusals, the command, and that resettle.stet passes
+  each call on to the proved code.
