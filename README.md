@@ -123,6 +123,7 @@ Refusals:
   over a piece, and who gets whose spare sheets.
 - The pay along a chain of changes, with work done and sheets lost between them.
 - The printed list. For generated orders, a test reads back every figure and follows the handovers.
-  Others try names that are easy to confuse. Letters of two alphabets that look alike aren't caught.
+  Others try names that are easy to confuse. Characters that merely look alike, such as a straight
+  and a curly apostrophe, still make different names.
 - Reading and writing JSON, the wording of refusals, the command, and that resettle.stet passes
   each call on to the proved code.
